@@ -1,0 +1,69 @@
+// Cuts a text into tokens, and joins them again. Any bytes will do, even ones that aren't UTF-8.
+//
+// A token is an Arabic word with its vowel marks, a word or number in any other script, or the gap
+// between two words. The commonest gap, a single space, is left out. So where two words touch, as
+// in "وWiFi", an empty token stands between them.
+
+pub type Kind = arabic | other_word | gap
+
+pub fn split(text: [u8]) -> List<[u8]> {
+  tested claim join(result) == text
+
+  var tokens = List<[u8]>(), start = 0, follows_word = false
+  while start < text.size {
+    (kind, end) = run_at(text, start)
+    token = text[start..end]
+    if follows_word and kind != :gap { tokens.push(token[..0]) }
+    is_implied = follows_word and token == " ".bytes and end < text.size
+    if not is_implied { tokens.push(token) }
+    follows_word = kind != :gap
+    start = end
+  }
+
+  tokens
+}
+
+pub fn join(tokens: [[u8]]) -> List<u8> {
+  var text = List<u8>(), follows_word = false
+  for token in tokens {
+    is_word = kind_of(token) != :gap
+    if follows_word and is_word { text.push(' ') }
+    text.extend(token)
+    follows_word = is_word
+  }
+
+  text
+}
+
+pub fn kind_of(token: [u8]) -> Kind {
+  if token.is_empty() { :gap } else { char_at(token, 0).0 }
+}
+
+// Returns the kind of the character at `start`, and where the run of that kind ends.
+fn run_at(text: [u8], start: Int) -> (Kind, Int) {
+  (kind, first_size) = char_at(text, start)
+  var end = start + first_size
+  while end < text.size {
+    (next_kind, size) = char_at(text, end)
+    if next_kind != kind { break }
+    end += size
+  }
+
+  (kind, end)
+}
+
+fn char_at(text: [u8], at: Int) -> (Kind, Int) {
+  (char, size) = text.decode_char(at) else return (:gap, 1)
+  (kind_of_code(Int(char)), size)
+}
+
+table kind_of_code(code: Int) -> Kind {
+  0x30..=0x39 or 0x41..=0x5a or 0x61..=0x7a => :other_word  // ASCII digits and letters
+  0..=0xbf or 0xd7 or 0xf7                  => :gap         // the rest of ASCII, and Latin signs
+  0x660..=0x669                             => :other_word  // Arabic-Indic digits
+  0x600..=0x60f or 0x61b..=0x61f            => :gap         // Arabic commas, and the letter mark
+  0x66a..=0x66d or 0x6d4                    => :gap         // Arabic percent and decimal signs
+  0x610..=0x6ff or 0xfb50..=0xfefc          => :arabic
+  0x2000..=0x2bff or 0xfeff                 => :gap  // direction marks, dashes and signs
+  else                                      => :other_word
+}
