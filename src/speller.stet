@@ -1,0 +1,147 @@
+// Spells any token out, a letter at a time, with odds that come from the words it has learned.
+//
+// A letter is a byte, or one of the 256 two-byte characters of the Arabic block. It's coded as a
+// flag that says that the word goes on, and then nine bits. Each bit's chance is estimated with no
+// context, and then refined by the last one, two, three and four letters.
+import ./range { Chance, Decoder, Encoder, certain }
+
+pub type Letter = Int where 0 <= it < 1 << letter_bits
+
+const letter_bits = 9
+const orders = 5
+
+// How many sightings a shorter context's estimate is worth, in quarters, at each order.
+const trust: [Int; orders] = [2, 12, 12, 12, 12]
+
+// How often a bit was clear and set in one context. `check` tells apart those that share a slot.
+data Slot { check: u16 = 0, clear: u16 = 0, set: u16 = 0 }
+
+// A hash of the last 0, 1, 2… letters.
+type Contexts = [u64; orders]
+
+pub type Speller { slots: List<Slot> }
+
+// `text_size` is about how many bytes it will learn. Both ends have to give the same number.
+pub fn Speller.new(text_size: Int) -> Speller {
+  slot_bits = (u64(text_size).bit_width() + 4).clamp(10, 22)
+  Speller { slots: List.filled(1 << slot_bits, Slot {}) }
+}
+
+pub fn Speller.of(words: [List<u8>]) -> Speller {
+  var speller = Speller(words.sum(word => word.size))
+  for word in words { speller.learn(letters_of(word), 0) }
+  speller
+}
+
+// Learns from the letters at `from` and after, and from where the word ends.
+pub fn Speller.learn(edit self, word: [Letter], from: Int) {
+  each_bit(word, from, (contexts, node, bit) => @count(contexts, node, bit))
+}
+
+// Writes the letters at `from` and after. The reader has to know the earlier ones.
+pub fn Speller.put(self, edit encoder: Encoder, word: [Letter], from: Int) {
+  each_bit(word, from, (contexts, node, bit) => encoder.put_bit(@chance(contexts, node), bit))
+}
+
+// Reads the rest of a word, whose first letters may be there already.
+pub fn Speller.get(self, edit decoder: Decoder, edit word: List<Letter>) {
+  loop {
+    contexts = contexts_after(word)
+    if not decoder.bit(@chance(contexts, 0)) { return }
+    var node = 1
+    for _ in 0..letter_bits { node = 2 * node + Int(decoder.bit(@chance(contexts, node))) }
+    word.push(node - (1 << letter_bits))
+  }
+}
+
+// Node 0 is the flag. Any other node is a 1 followed by the letter's bits so far.
+inline fn each_bit(word: [Letter], from: Int, visit: fn(Contexts, Int, Bool)) {
+  for at in from..word.size {
+    contexts = contexts_after(word[..at])
+    visit(contexts, 0, true)
+    path = (1 << letter_bits) + word[at]
+    for place in reverse 0..letter_bits {
+      visit(contexts, path >> (place + 1), (path >> place) & 1 == 1)
+    }
+  }
+
+  visit(contexts_after(word), 0, false)
+}
+
+fn Speller.chance(self, contexts: Contexts, node: Int) -> Chance {
+  var chance = (certain - 2) / 2
+  for order in 0..orders {
+    (index, check) = @locate(contexts[order], node)
+    slot = @slots[index]
+    if slot.check != check { continue }
+    weight = 4 * (Int(slot.clear) + slot.set) + trust[order]
+    chance = (4 * (certain - 2) * Int(slot.set) + trust[order] * chance) / weight
+  }
+
+  chance + 1
+}
+
+// Counts from the longest context down, and stops at one that has seen this bit before. That leaves
+// the short contexts to say what's likely where the long ones know nothing.
+fn Speller.count(edit self, contexts: Contexts, node: Int, bit: Bool) {
+  for order in reverse 0..orders {
+    (index, check) = @locate(contexts[order], node)
+    edit slot = @slots[index]
+    if slot.check != check { slot = Slot { check } }
+    seen = if bit { slot.set } else { slot.clear }
+    if seen == u16.max_value() {
+      slot = Slot { check, clear: slot.clear / 2, set: slot.set / 2 }
+    }
+
+    if bit { slot.set += 1 } else { slot.clear += 1 }
+    if seen > 1 { return }
+  }
+}
+
+fn Speller.locate(self, context: u64, node: Int) -> (Int, u16) {
+  hash = mix(context, node)
+  (Int(hash >> 40) & (@slots.size - 1), u16.wrap(hash >> 24))
+}
+
+fn contexts_after(letters: [Letter]) -> Contexts {
+  var contexts = [u64(1); orders]
+  for order in 1..orders {
+    before_start = order > letters.size
+    letter: Int = if before_start { 1 << letter_bits } else { letters[letters.size - order] }
+    contexts[order] = mix(contexts[order - 1], (letter + 1) << 10)
+  }
+
+  contexts
+}
+
+fn mix(hash: u64, value: Int) -> u64 {
+  (hash.rotate_left(23) +% u64(value)) *% 0x9e37_79b9_7f4a_7c15
+}
+
+pub fn letters_of(token: [u8]) -> List<Letter> {
+  var letters = List<Letter>(), at = 0
+  while at < token.size {
+    if token[at] is 0xd8..=0xdb and token.get(at + 1) is some(tail) and tail is 0x80..=0xbf {
+      letters.push(256 + 64 * (Int(token[at]) - 0xd8) + (Int(tail) - 0x80))
+      at += 2
+    } else {
+      letters.push(token[at])
+      at += 1
+    }
+  }
+
+  letters
+}
+
+pub fn bytes_of(letters: [Letter]) -> List<u8> {
+  var bytes = List<u8>()
+  for letter in letters {
+    if letter < 256 {
+      bytes.push(u8(letter))
+    } else {
+      bytes.extend([u8(0xd8 + (letter - 256) / 64), u8(0x80 + letter % 64)])
+    }
+  }
+
+  bytes
+}
