@@ -23,16 +23,23 @@ pub fn split(text: [u8]) -> List<[u8]> {
   tokens
 }
 
-pub fn join(tokens: [[u8]]) -> List<u8> {
-  var text = List<u8>(), follows_word = false
-  for token in tokens {
-    is_word = kind_of(token) != :gap
-    if follows_word and is_word { text.push(' ') }
-    text.extend(token)
-    follows_word = is_word
-  }
+pub type Joiner { text: List<u8>, follows_word: Bool }
 
-  text
+pub fn Joiner.new() -> Joiner { Joiner { text: [], follows_word: false } }
+
+pub fn Joiner.add(edit self, token: [u8]) {
+  is_word = kind_of(token) != :gap
+  if @follows_word and is_word { @text.push(' ') }
+  @text.extend(token)
+  @follows_word = is_word
+}
+
+pub fn Joiner.finish(take self) -> List<u8> { @text }
+
+fn join(tokens: [[u8]]) -> List<u8> {
+  var joiner = Joiner()
+  for token in tokens { joiner.add(token) }
+  joiner.finish()
 }
 
 pub fn kind_of(token: [u8]) -> Kind {
