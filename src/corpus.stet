@@ -24,12 +24,11 @@ pub fn parse(input: [u8]) -> Corpus {
 pub fn Corpus.bytes(self) -> List<u8> {
   var output = List<u8>()
   for at, pair in @pairs {
-    if at > 0 { output.push('\n') }
-    output.extend(pair.line())
+    output.extend(pair.english)
+    output.push('\t')
+    output.extend(pair.arabic)
+    if at + 1 < @pairs.size or @ends_with_newline { output.push('\n') }
   }
 
-  if @ends_with_newline { output.push('\n') }
   output
 }
-
-pub fn Pair.line(self) -> List<u8> { concat([@english, "\t", @arabic]) }

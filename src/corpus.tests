@@ -6,6 +6,7 @@ test "a line is cut at its first tab, and keeps everything else" {
 }
 
 expect parse("").pairs == []
+expect Corpus { pairs: [], ends_with_newline: true }.bytes() == []
 expect parse("a\tb\n\nc\td\n") fails MissingTab { line_number: 2 }
 expect parse("a\tb\nc") fails MissingTab { line_number: 2 }
 
