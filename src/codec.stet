@@ -2,7 +2,11 @@
 import parallel
 import ./corpus { Pair }
 import ./model { Model }
+import ./predictor { Predictor }
 import ./range { Decoder, Encoder }
+
+// Pairs are shared out among the cores in batches of this size.
+const batch_size = 256
 
 pub data Codec { first: Model, second: Model }
 
@@ -21,19 +25,33 @@ pub fn parse(bytes: [u8]) -> Codec {
 }
 
 pub fn Codec.encode(self, pairs: [Pair]) -> List<List<u8>> {
-  parallel.map(pairs, pair => {
-    var encoder = Encoder()
-    @first.put_text(edit encoder, pair.english)
-    @second.put_text(edit encoder, pair.arabic)
-    encoder.finish()
-  })
+  parallel
+    .map(pairs.chunks(batch_size).list(), batch => {
+      var predictor = Predictor()
+      batch.map(pair => @encode_one(edit predictor, pair))
+    })
+    .flatten()
 }
 
 pub fn Codec.decode(self, records: [[u8]]) -> List<Pair> {
-  parallel.map(records, record => {
-    var decoder = Decoder(record)
-    english = @first.get_text(edit decoder)
-    arabic = @second.get_text(edit decoder)
-    Pair { english, arabic }
-  })
+  parallel
+    .map(records.chunks(batch_size).list(), batch => {
+      var predictor = Predictor()
+      batch.map(record => @decode_one(edit predictor, record))
+    })
+    .flatten()
+}
+
+fn Codec.encode_one(self, edit predictor: Predictor, pair: Pair) -> List<u8> {
+  var encoder = Encoder()
+  @first.put_text(edit encoder, edit predictor, pair.english)
+  @second.put_text(edit encoder, edit predictor, pair.arabic)
+  encoder.finish()
+}
+
+fn Codec.decode_one(self, edit predictor: Predictor, record: [u8]) -> Pair {
+  var decoder = Decoder(record)
+  english = @first.get_text(edit decoder, edit predictor)
+  arabic = @second.get_text(edit decoder, edit predictor)
+  Pair { english, arabic }
 }

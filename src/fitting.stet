@@ -1,0 +1,164 @@
+// Fits a model's weights to its texts, and drops the hints that cost more room than they save.
+//
+// It's gradient descent on the coded size, with AdaGrad's step sizes. Only the packer runs it, so
+// it can use floats: the file holds whatever it arrives at.
+import random
+import ./hints { Hints, Weight, max_weight, one_bit }
+import ./predictor { Guess, Predictor, fallback }
+import ./vocabulary { unknown }
+import ./weights { Weights }
+
+// A text's symbols, including `end_of_text`.
+pub data Sample { symbols: List<Int> }
+
+// The most that one use can move a weight, in bits.
+const hint_rate = 1.0
+const feature_rate = 0.3
+
+// What's known of one weight: its squared gradients, and the bits it has saved in this pass.
+data Progress { squares: F64 = 0.5, saving: F64 = 0.0 }
+
+type Fitter {
+  weights: Weights,
+  features: List<Progress>,
+  follows: List<Progress>,
+  fallback_chances: List<F64>,  // each symbol's chance if no guess names it, by the last pass
+}
+
+// Returns the weights, rounded for the file, and how often each symbol is coded by the fallback.
+pub fn fit(take weights: Weights, samples: [Sample]) -> (Weights, List<Int>) {
+  var order = List.filled_by(samples.size, at => at), rng = random.new(0)
+  var fitter = Fitter(weights, samples)
+  for pass in 0..6 {
+    rng.shuffle(edit order)  // Neighbors tend to be alike, and would pull the weights their way.
+    fitter.run_pass(samples, order)
+    if pass is 1 | 3 {
+      prune(edit fitter.weights.follows, edit fitter.follows, fitter.fallback_chances.size)
+    }
+  }
+
+  fitter.weights.round()
+  counts = count_fallbacks(fitter.weights, samples)
+  (take fitter.weights, counts)
+}
+
+fn Fitter.new(take weights: Weights, samples: [Sample]) -> Fitter {
+  features = List.filled(weights.features.size, Progress {})
+  follows = List.filled(weights.follows.all.size, Progress {})
+  fallback_chances = chances_from(count_fallbacks(weights, samples))
+  Fitter { weights, features, follows, fallback_chances }
+}
+
+fn Fitter.run_pass(edit self, samples: [Sample], order: [Int]) {
+  for edit progress in @follows { progress.saving = 0.0 }
+  var predictor = Predictor(), counts = List.filled(@fallback_chances.size, 0)
+  for at in order {
+    predictor.start()
+    for symbol in samples[at].symbols {
+      predictor.predict(@weights)
+      right = predictor.guess_for(symbol)
+      if right == fallback { counts[symbol] += 1 }
+      @learn(predictor, right)
+      predictor.advance(symbol)
+    }
+  }
+
+  @fallback_chances = chances_from(counts)
+}
+
+// Moves every guess's weights toward the right one, and credits each hint with what it saved.
+fn Fitter.learn(edit self, predictor: Predictor, right: Int) {
+  ends = predictor.ends[..]
+  per_odds = 1.0 / F64(ends[ends.size - 1])
+  fallback_chance = F64(ends[fallback] - ends[fallback - 1]) * per_odds
+  var start = 0
+  for at, guess in predictor.guesses {
+    chance = F64(ends[at] - start) * per_odds
+    start = ends[at]
+    gradient = F64(Int(at == right)) - chance
+    if guess.follow is some(hint) {
+      without = @chance_without_follow(guess, chance)
+      @follows[hint].saving += @saving(guess, at == right, chance, without, fallback_chance)
+      step(edit @weights.follows.all[hint].weight, edit @follows[hint], gradient, hint_rate)
+    }
+
+    for slot in guess.features {
+      if slot != 0 {
+        step(edit @weights.features[slot], edit @features[slot], gradient, feature_rate)
+      }
+    }
+  }
+}
+
+// What would be left of a guess's chance if its hint were gone, or none if the guess would go too.
+fn Fitter.chance_without_follow(self, guess: Guess, chance: F64) -> F64? {
+  hint = @weights.follows.all[try guess.follow]
+  if guess.symbol > unknown { return none }
+  chance * odds_of(-hint.weight)
+}
+
+// The bits that a hint saved on one token, by raising a guess's chance from `without`. It's below 0
+// if that only took odds away from the right guess.
+fn Fitter.saving(
+  self,
+  guess: Guess,
+  is_right: Bool,
+  chance: F64,
+  without: F64?,
+  fallback_chance: F64,
+) -> F64 {
+  total_without = 1.0 - chance + (without else 0.0)
+  if not is_right { return total_without.log2() }
+  right_without = without else (fallback_chance * @fallback_chances[guess.symbol])
+  (chance * total_without / right_without).log2()
+}
+
+fn step(edit weight: Weight, edit progress: Progress, gradient: F64, rate: F64) {
+  progress.squares += gradient * gradient
+  moved = F64(weight) + rate * F64(one_bit) * gradient / progress.squares.sqrt()
+  weight = moved.to_int_clamped(-max_weight, max_weight)
+}
+
+// Keeps the hints that saved more than it takes to write one.
+fn prune(edit hints: Hints, edit progress: List<Progress>, symbol_count: Int) {
+  pays = List.filled_by(progress.size, at => {
+    progress[at].saving > hint_cost(symbol_count, hints.row_size(hints.all[at].cue))
+  })
+
+  kept = List.filled_by(pays.size, at => at).filter(at => pays[at])
+  hints = Hints.of(kept.map(at => hints.all[at]), hints.cue_count())
+  progress = kept.map(at => progress[at])
+}
+
+// About how many bits a hint takes in the file: its symbol, its weight and its share of the row's
+// size.
+pub fn hint_cost(symbol_count: Int, row_size: Int) -> F64 {
+  (F64(symbol_count) / F64(row_size)).log2() + 5.0
+}
+
+fn count_fallbacks(weights: Weights, samples: [Sample]) -> List<Int> {
+  var predictor = Predictor(), counts = List.filled(weights.follows.cue_count(), 0)
+  for sample in samples {
+    predictor.start()
+    for symbol in sample.symbols {
+      predictor.predict(weights)
+      if predictor.guess_for(symbol) == fallback { counts[symbol] += 1 }
+      predictor.advance(symbol)
+    }
+  }
+
+  counts
+}
+
+// A hint covers at least two uses, which would go to the fallback if it were dropped.
+fn chances_from(counts: [Int]) -> List<F64> {
+  total = F64(counts.sum() + 2)
+  counts.map(count => F64(count + 2) / total)
+}
+
+fn odds_of(score: Int) -> F64 { (F64(score) / F64(one_bit)).exp2() }
+
+// The weight that gives these odds.
+pub fn weight_for(odds: F64) -> Weight {
+  (odds.log2() * F64(one_bit)).to_int_clamped(-max_weight, max_weight)
+}
