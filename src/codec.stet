@@ -4,6 +4,7 @@ import ./corpus { Pair }
 import ./model { Model }
 import ./predictor { Predictor }
 import ./range { Decoder, Encoder }
+import ./source { Source }
 
 // Pairs are shared out among the cores in batches of this size.
 const batch_size = 256
@@ -44,14 +45,18 @@ pub fn Codec.decode(self, records: [[u8]]) -> List<Pair> {
 
 fn Codec.encode_one(self, edit predictor: Predictor, pair: Pair) -> List<u8> {
   var encoder = Encoder()
-  @first.put_text(edit encoder, edit predictor, pair.english)
-  @second.put_text(edit encoder, edit predictor, pair.arabic)
+  @first.put_text(edit encoder, edit predictor, Source.empty(@first.vocabulary), pair.english)
+  @second.put_text(edit encoder, edit predictor, @source_of(pair.english), pair.arabic)
   encoder.finish()
 }
 
 fn Codec.decode_one(self, edit predictor: Predictor, record: [u8]) -> Pair {
   var decoder = Decoder(record)
-  english = @first.get_text(edit decoder, edit predictor)
-  arabic = @second.get_text(edit decoder, edit predictor)
+  english = @first.get_text(edit decoder, edit predictor, Source.empty(@first.vocabulary))
+  arabic = @second.get_text(edit decoder, edit predictor, @source_of(english))
   Pair { english, arabic }
+}
+
+fn Codec.source_of(self, first_text: [u8]) -> Source {
+  Source.of(first_text, @first.vocabulary, @second.vocabulary)
 }

@@ -5,11 +5,12 @@
 import random
 import ./hints { Hints, Weight, max_weight, one_bit }
 import ./predictor { Guess, Predictor, fallback }
+import ./source { Source }
 import ./vocabulary { unknown }
 import ./weights { Weights }
 
-// A text's symbols, including `end_of_text`.
-pub data Sample { symbols: List<Int> }
+// A text's symbols, including `end_of_text`, and what it translates.
+pub data Sample { symbols: List<Int>, source: Source }
 
 // The most that one use can move a weight, in bits.
 const hint_rate = 1.0
@@ -53,13 +54,14 @@ fn Fitter.run_pass(edit self, samples: [Sample], order: [Int]) {
   for edit progress in @follows { progress.saving = 0.0 }
   var predictor = Predictor(), counts = List.filled(@fallback_chances.size, 0)
   for at in order {
-    predictor.start()
-    for symbol in samples[at].symbols {
-      predictor.predict(@weights)
-      right = predictor.guess_for(symbol)
+    Sample { symbols, source } = samples[at]
+    predictor.start(source)
+    for symbol in symbols {
+      predictor.predict(@weights, source)
+      right = predictor.guess_for(source, symbol)
       if right == fallback { counts[symbol] += 1 }
       @learn(predictor, right)
-      predictor.advance(symbol)
+      predictor.advance(source, right, symbol)
     }
   }
 
@@ -93,7 +95,7 @@ fn Fitter.learn(edit self, predictor: Predictor, right: Int) {
 // What would be left of a guess's chance if its hint were gone, or none if the guess would go too.
 fn Fitter.chance_without_follow(self, guess: Guess, chance: F64) -> F64? {
   hint = @weights.follows.all[try guess.follow]
-  if guess.symbol > unknown { return none }
+  if guess.symbol > unknown and guess.position is none { return none }
   chance * odds_of(-hint.weight)
 }
 
@@ -139,11 +141,13 @@ pub fn hint_cost(symbol_count: Int, row_size: Int) -> F64 {
 fn count_fallbacks(weights: Weights, samples: [Sample]) -> List<Int> {
   var predictor = Predictor(), counts = List.filled(weights.follows.cue_count(), 0)
   for sample in samples {
-    predictor.start()
-    for symbol in sample.symbols {
-      predictor.predict(weights)
-      if predictor.guess_for(symbol) == fallback { counts[symbol] += 1 }
-      predictor.advance(symbol)
+    Sample { symbols, source } = sample
+    predictor.start(source)
+    for symbol in symbols {
+      predictor.predict(weights, source)
+      right = predictor.guess_for(source, symbol)
+      if right == fallback { counts[symbol] += 1 }
+      predictor.advance(source, right, symbol)
     }
   }
 

@@ -1,7 +1,8 @@
 // The model of one language: all that's needed to code its texts, one at a time.
 import ./frequencies { Frequencies }
-import ./predictor { Predictor, fallback }
+import ./predictor { Predictor, fallback, spelling }
 import ./range { Decoder, Encoder }
+import ./source { Source }
 import ./speller { Letter, bytes_of, letters_of }
 import ./tokens
 import ./vocabulary { Vocabulary, end_of_text, unknown }
@@ -23,43 +24,63 @@ pub fn Model.get(edit decoder: Decoder) -> Model {
 }
 
 // The predictor is only scratch space, which is lent so that many texts can share it.
-pub fn Model.put_text(self, edit encoder: Encoder, edit predictor: Predictor, text: [u8]) {
-  predictor.start()
+pub fn Model.put_text(
+  self,
+  edit encoder: Encoder,
+  edit predictor: Predictor,
+  source: Source,
+  text: [u8],
+) {
+  predictor.start(source)
   for token in tokens.split(text) {
-    symbol = @vocabulary.symbol_of(token)
-    @put_symbol(edit encoder, edit predictor, symbol)
-    if symbol == unknown { @vocabulary.speller.put(edit encoder, letters_of(token), 0) }
+    guess = @put_symbol(edit encoder, edit predictor, source, source.symbol_of(token, @vocabulary))
+    if guess == spelling { @vocabulary.speller.put(edit encoder, letters_of(token), 0) }
   }
 
-  @put_symbol(edit encoder, edit predictor, end_of_text)
+  _ = @put_symbol(edit encoder, edit predictor, source, end_of_text)
 }
 
-pub fn Model.get_text(self, edit decoder: Decoder, edit predictor: Predictor) -> List<u8> {
+pub fn Model.get_text(
+  self,
+  edit decoder: Decoder,
+  edit predictor: Predictor,
+  source: Source,
+) -> List<u8> {
   var text = tokens.Joiner()
-  predictor.start()
+  predictor.start(source)
   loop {
-    symbol = @get_symbol(edit decoder, edit predictor)
+    symbol = @get_symbol(edit decoder, edit predictor, source)
     if symbol == end_of_text { return text.finish() }
     if symbol == unknown {
       var letters = List<Letter>()
       @vocabulary.speller.get(edit decoder, edit letters)
       text.add(bytes_of(letters))
+    } else if source.is_copy(symbol) {
+      text.add(source.copy_of(symbol))
     } else {
       text.add(@vocabulary.word(symbol))
     }
   }
 }
 
-fn Model.put_symbol(self, edit encoder: Encoder, edit predictor: Predictor, symbol: Int) {
-  predictor.predict(@weights)
-  guess = predictor.guess_for(symbol)
+// Returns the guess that coded it.
+fn Model.put_symbol(
+  self,
+  edit encoder: Encoder,
+  edit predictor: Predictor,
+  source: Source,
+  symbol: Int,
+) -> Int {
+  predictor.predict(@weights, source)
+  guess = predictor.guess_for(source, symbol)
   encoder.put_choice(predictor.ends, guess)
   if guess == fallback { @frequencies.put_symbol(edit encoder, symbol) }
-  predictor.advance(symbol)
+  predictor.advance(source, guess, symbol)
+  guess
 }
 
-fn Model.get_symbol(self, edit decoder: Decoder, edit predictor: Predictor) -> Int {
-  predictor.predict(@weights)
+fn Model.get_symbol(self, edit decoder: Decoder, edit predictor: Predictor, source: Source) -> Int {
+  predictor.predict(@weights, source)
   guess = decoder.choice(predictor.ends)
   symbol = if guess == fallback {
     @frequencies.get_symbol(edit decoder)
@@ -67,6 +88,6 @@ fn Model.get_symbol(self, edit decoder: Decoder, edit predictor: Predictor) -> I
     predictor.guesses[guess].symbol
   }
 
-  predictor.advance(symbol)
+  predictor.advance(source, guess, symbol)
   symbol
 }

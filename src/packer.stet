@@ -8,8 +8,9 @@ pub data NoSuchPair { number: Int, pair_count: Int }
 
 pub fn pack(input: [u8]) -> List<u8> {
   Corpus { pairs, ends_with_newline } = corpus.parse(input)
-  first = training.train(pairs.map(pair => pair.english[..]))
-  second = training.train(pairs.map(pair => pair.arabic[..]))
+  english = pairs.map(pair => pair.english[..])
+  first = training.train_alone(english)
+  second = training.train_from(english, first.vocabulary, pairs.map(pair => pair.arabic[..]))
   coder = Codec { first, second }
   model = coder.bytes()
   records = coder.encode(pairs)

@@ -3,7 +3,9 @@
 //
 // A guess's score is the sum of the weights that speak for it, and its chance is in proportion to
 // two to the power of that score.
+import ./coverage { Coverage }
 import ./hints { one_bit }
+import ./source { Source }
 import ./vocabulary { end_of_text, unknown }
 import ./weights { Feature, Weights }
 
@@ -13,55 +15,88 @@ pub const ending = 0
 pub const spelling = 1
 pub const fallback = 2
 
+type Features = [u16; 3]
+
 pub data Guess {
   symbol: Int,
   score: Int,
-  follow: u32? = none,  // the hint from the token before
-  features: [u16; 3] = [0; 3],
+  features: Features,
+  follow: u32? = none,    // the hint from the token before
+  position: Int? = none,  // the source word that it would account for
 }
 
 pub type Predictor {
   pub readonly guesses: List<Guess>,
   pub readonly ends: List<Int>,  // the running totals of the guesses' odds
+  places: List<Int>,  // where each symbol's guess is, unless the guess there has another symbol
   previous: Int,
-  length: Int,
+  coverage: Coverage,
 }
 
 pub fn Predictor.new() -> Predictor {
-  Predictor { guesses: [], ends: [], previous: end_of_text, length: 0 }
+  Predictor { guesses: [], ends: [], places: [], previous: end_of_text, coverage: Coverage() }
 }
 
-pub fn Predictor.start(edit self) {
+pub fn Predictor.start(edit self, source: Source) {
+  @places.grow_to(source.symbol_count(), 0)
   @previous = end_of_text
-  @length = 0
+  @coverage.start(source.words.size)
 }
 
 // Fills `guesses` and `ends` for the next token.
-pub fn Predictor.predict(edit self, weights: Weights) {
+pub fn Predictor.predict(edit self, weights: Weights, source: Source) {
+  upcoming = @upcoming(source)
+  to_end = source.words.size - @coverage.cursor
   @guesses.clear()
-  @add_standing(weights, end_of_text, [Feature.ending.slot(@length), 0, 0])
-  @add_standing(weights, unknown, [Feature.spelling.slot(0), 0, 0])
-  @add_standing(weights, unknown, [0, 0, 0])
-  @add_follows(weights)
+  @add_standing(weights, end_of_text, [
+    Feature.ending.slot(@coverage.balance + 8),
+    Feature.ending_at.slot(to_end),
+    0,
+  ])
+  @add_standing(weights, unknown, [Feature.spelling.slot(upcoming), 0, 0])
+  @add_standing(weights, unknown, [Feature.fallback.slot(upcoming), 0, 0])
+  @add_follows(weights, Feature.lone_follow.slot(upcoming))
+  @add_from_source(weights, source)
   @total_odds()
 }
 
-// Returns the guess that codes a symbol.
-pub fn Predictor.guess_for(self, symbol: Int) -> Int {
-  @guesses.find_where(guess => guess.symbol == symbol) else fallback
+// Returns the guess that codes a symbol. A copy that's out of reach has to be spelled.
+pub fn Predictor.guess_for(self, source: Source, symbol: Int) -> Int {
+  @place_of(symbol) else (if source.is_copy(symbol) { spelling } else { fallback })
 }
 
-// Moves past a token.
-pub fn Predictor.advance(edit self, symbol: Int) {
-  @previous = symbol
-  @length += 1
+// Moves past a token, given the guess that coded it.
+pub fn Predictor.advance(edit self, source: Source, guess: Int, symbol: Int) {
+  @previous = if source.is_copy(symbol) { unknown } else { symbol }
+  if @guesses[guess].position is some(position) {
+    @coverage.cover(position)
+  } else {
+    @coverage.stray()
+  }
 }
 
-fn Predictor.add_standing(edit self, weights: Weights, symbol: Int, features: [u16; 3]) {
+// Says whether the next uncovered source word is missing (0), rare (1) or known (2).
+fn Predictor.upcoming(self, source: Source) -> Int {
+  position = @coverage.next_uncovered() else return 0
+  if source.words[position].symbol == unknown { 1 } else { 2 }
+}
+
+fn Predictor.place_of(self, symbol: Int) -> Int? {
+  if symbol <= unknown { return symbol }
+  place = @places[symbol]
+  if place < @guesses.size and @guesses[place].symbol == symbol { place } else { none }
+}
+
+fn Predictor.add(edit self, guess: Guess) {
+  @places[guess.symbol] = @guesses.size
+  @guesses.push(guess)
+}
+
+fn Predictor.add_standing(edit self, weights: Weights, symbol: Int, features: Features) {
   @guesses.push(Guess { symbol, score: score_of(weights, features), features })
 }
 
-fn Predictor.add_follows(edit self, weights: Weights) {
+fn Predictor.add_follows(edit self, weights: Weights, lone_follow: u16) {
   (start, end) = weights.follows.row(@previous)
   for at in start..end {
     hint = weights.follows.all[at]
@@ -69,9 +104,68 @@ fn Predictor.add_follows(edit self, weights: Weights) {
       @guesses[hint.symbol].score += hint.weight
       @guesses[hint.symbol].follow = u32(at)
     } else {
-      @guesses.push(Guess { symbol: hint.symbol, score: hint.weight, follow: u32(at) })
+      score = hint.weight + weights.features[lone_follow]
+      @add(Guess { symbol: hint.symbol, score, features: [lone_follow, 0, 0], follow: u32(at) })
     }
   }
+}
+
+fn Predictor.add_from_source(edit self, weights: Weights, source: Source) {
+  (start, end) = @coverage.window()
+  for position in start..end {
+    word = source.words[position]
+    place = @place_feature(position)
+    @offer(weights, source, word.copied, position, [
+      0,
+      place,
+      Feature.copying.slot(Int(word.shape)),
+    ])
+    if word.converted is some(symbol) {
+      @offer(weights, source, symbol, position, [
+        0,
+        place,
+        Feature.converting.slot(Int(word.shape)),
+      ])
+    }
+  }
+}
+
+// Where a source word lies from the one that was translated last, and whether it's still wanted.
+fn Predictor.place_feature(self, position: Int) -> u16 {
+  distance = position - @coverage.cursor
+  if @coverage.is_covered[position] {
+    Feature.revisit.slot(distance + 3)
+  } else if @coverage.strays == 0 {
+    Feature.jump.slot(distance + 6)
+  } else {
+    Feature.late_jump.slot(distance - @coverage.strays + 7)
+  }
+}
+
+// Adds the guess that a source word suggests. If several suggest one symbol, the best is kept. The
+// first feature is left for this function to fill.
+fn Predictor.offer(
+  edit self,
+  weights: Weights,
+  source: Source,
+  symbol: Int,
+  position: Int,
+  features: Features,
+) {
+  place = @place_of(symbol)
+  var guess = Guess { symbol, score: 0, features, position }
+
+  // A copy is a word outside the vocabulary, so a hint at one of those is a hint at it.
+  hinted = if source.is_copy(symbol) { spelling } else { place }
+  if hinted is some(at) and @guesses[at].follow is some(follow) {
+    guess.follow = follow
+    guess.features[0] = Feature.agreement.slot(0)
+    guess.score += weights.follows.all[follow].weight
+  }
+
+  guess.score += score_of(weights, guess.features)
+  at = place else return @add(guess)
+  if @guesses[at].position is none or guess.score > @guesses[at].score { @guesses[at] = guess }
 }
 
 fn Predictor.total_odds(edit self) {
@@ -84,7 +178,7 @@ fn Predictor.total_odds(edit self) {
   }
 }
 
-fn score_of(weights: Weights, features: [u16; 3]) -> Int {
+fn score_of(weights: Weights, features: Features) -> Int {
   features.sum(slot => Int(weights.features[slot]))
 }
 

@@ -3,34 +3,67 @@ import ./fitting { Sample, hint_cost, weight_for }
 import ./frequencies { Frequencies }
 import ./hints { Hint, Hints }
 import ./model { Model }
+import ./source { Source }
 import ./tokens
-import ./vocabulary { Vocabulary, end_of_text }
+import ./vocabulary { Vocabulary, end_of_text, unknown }
 import ./weights { Weights, slot_count }
 
 // Every hint after a token is scored each time that it comes, so this bounds the time per token.
 const max_follows = 64
 
-pub fn train(texts: [[u8]]) -> Model {
-  vocabulary = choose_vocabulary(texts)
-  samples = texts.map(text => {
-    Sample { symbols: tokens.split(text).map(token => vocabulary.symbol_of(token)) + [end_of_text] }
-  })
+// A word that can be copied needs no place in the vocabulary, but one this common earns it by the
+// hints that it can then have.
+const common_count = 8
 
+// Learns to code texts by themselves.
+pub fn train_alone(texts: [[u8]]) -> Model {
+  vocabulary = choose_vocabulary(texts, List.filled(texts.size, "".bytes))
+  samples = texts.map(text => sample_of(text, Source.empty(vocabulary), vocabulary))
+  fit(vocabulary, samples)
+}
+
+// Learns to code each text when its source, which is in the other language, is known.
+pub fn train_from(sources: [[u8]], source_vocabulary: Vocabulary, texts: [[u8]]) -> Model {
+  require sources.size == texts.size
+
+  vocabulary = choose_vocabulary(texts, sources)
+  samples = List.filled_by(
+    texts.size,
+    at => sample_of(texts[at], Source.of(sources[at], source_vocabulary, vocabulary), vocabulary),
+  )
+  fit(vocabulary, samples)
+}
+
+fn fit(take vocabulary: Vocabulary, samples: [Sample]) -> Model {
   follows = propose_follows(samples, vocabulary.symbol_count())
   (weights, counts) =
     fitting.fit(Weights { features: List.filled(slot_count, 0), follows }, samples)
   Model { vocabulary, frequencies: Frequencies.of(counts), weights }
 }
 
-// A word that's used once is as cheap to spell where it stands.
-fn choose_vocabulary(texts: [[u8]]) -> Vocabulary {
-  var counts = Map<List<u8>, Int>()
-  for text in texts {
-    for token in tokens.split(text) { counts.increment(token) }
+fn sample_of(text: [u8], take source: Source, vocabulary: Vocabulary) -> Sample {
+  var symbols = tokens.split(text).map(token => source.symbol_of(token, vocabulary))
+  symbols.push(end_of_text)
+  Sample { symbols, source }
+}
+
+data Uses { all: Int = 0, spelled: Int = 0 }
+
+// A word that would be spelled only once is as cheap to spell where it stands.
+fn choose_vocabulary(texts: [[u8]], sources: [[u8]]) -> Vocabulary {
+  no_words = Vocabulary.of([])
+  var uses = Map<List<u8>, Uses>()
+  for at, text in texts {
+    source = Source.of(sources[at], no_words, no_words)
+    for token in tokens.split(text) {
+      edit use = uses.get_or_insert(token, Uses {})
+      use.all += 1
+      if source.symbol_of(token, no_words) == unknown { use.spelled += 1 }
+    }
   }
 
-  counts.retain((_, count) => count >= 2)
-  Vocabulary.of(counts.keys())
+  uses.retain((_, use) => use.spelled >= 2 or use.all >= common_count)
+  Vocabulary.of(uses.keys())
 }
 
 // Proposes a hint wherever a symbol comes after another much more often than it does elsewhere.
@@ -38,7 +71,8 @@ fn propose_follows(samples: [Sample], symbol_count: Int) -> Hints {
   var counts = List.filled(symbol_count, 0), pair_counts = Map<(Int, Int), Int>()
   for sample in samples {
     var previous = end_of_text
-    for symbol in sample.symbols {
+    for own_symbol in sample.symbols {
+      symbol = if sample.source.is_copy(own_symbol) { unknown } else { own_symbol }
       counts[symbol] += 1
       pair_counts.increment((previous, symbol))
       previous = symbol

@@ -6,8 +6,17 @@ import ./range { Decoder, Encoder }
 // A feature is something about a guess that has a few possible values, with a weight for each.
 pub table Feature | values: Int {
   absent          | 1   // fills a guess's unused places, and always weighs nothing
-  spelling        | 1   // of a token that has to be spelled
-  ending          | 12  // of the end of the text: how many tokens there have been
+  ending          | 17  // the end of the text, by how many source words are left over
+  ending_at       | 5   // the same, by how far the cursor is from the source's end
+  spelling        | 3   // a spelled token, by what the next uncovered source word is
+  fallback        | 3   // a word that no guess names, by the same
+  lone_follow     | 3   // a word that only the token before suggests, by the same
+  agreement       | 1   // a word that both the token before and the source suggest
+  copying         | 6   // a copy, by its shape
+  converting      | 6   // a copy with the other script's digits, by its shape
+  jump            | 13  // an uncovered source word, by where it is from the cursor
+  late_jump       | 13  // the same, when stray tokens have come since the cursor moved
+  revisit         | 5   // a source word that's covered already, by where it is from the cursor
 }
 
 const first_slots: List<Int> =
