@@ -20,8 +20,8 @@ pub fn Codec.bytes(self) -> List<u8> {
 
 pub fn parse(bytes: [u8]) -> Codec {
   var decoder = Decoder(bytes)
-  first = Model.get(edit decoder)
-  second = Model.get(edit decoder)
+  first = Model.get(edit decoder, 0)
+  second = Model.get(edit decoder, first.vocabulary.symbol_count())
   Codec { first, second }
 }
 

@@ -16,6 +16,11 @@ pub data Sample { symbols: List<Int>, source: Source }
 const hint_rate = 1.0
 const feature_rate = 0.3
 
+// What's pruned after each pass. Never both tables at once: where a link and a follow say the same
+// thing, each looks useless beside the other.
+type Pruning = nothing | follows | links
+const schedule: List<Pruning> = [:nothing, :follows, :links, :follows, :links, :nothing]
+
 // What's known of one weight: its squared gradients, and the bits it has saved in this pass.
 data Progress { squares: F64 = 0.5, saving: F64 = 0.0 }
 
@@ -23,6 +28,7 @@ type Fitter {
   weights: Weights,
   features: List<Progress>,
   follows: List<Progress>,
+  links: List<Progress>,
   fallback_chances: List<F64>,  // each symbol's chance if no guess names it, by the last pass
 }
 
@@ -30,11 +36,14 @@ type Fitter {
 pub fn fit(take weights: Weights, samples: [Sample]) -> (Weights, List<Int>) {
   var order = List.filled_by(samples.size, at => at), rng = random.new(0)
   var fitter = Fitter(weights, samples)
-  for pass in 0..6 {
+  symbol_count = fitter.fallback_chances.size
+  for pruning in schedule {
     rng.shuffle(edit order)  // Neighbors tend to be alike, and would pull the weights their way.
     fitter.run_pass(samples, order)
-    if pass is 1 | 3 {
-      prune(edit fitter.weights.follows, edit fitter.follows, fitter.fallback_chances.size)
+    match pruning {
+      :follows => prune(edit fitter.weights.follows, edit fitter.follows, symbol_count)
+      :links => prune(edit fitter.weights.links, edit fitter.links, symbol_count)
+      :nothing => {}
     }
   }
 
@@ -46,12 +55,14 @@ pub fn fit(take weights: Weights, samples: [Sample]) -> (Weights, List<Int>) {
 fn Fitter.new(take weights: Weights, samples: [Sample]) -> Fitter {
   features = List.filled(weights.features.size, Progress {})
   follows = List.filled(weights.follows.all.size, Progress {})
+  links = List.filled(weights.links.all.size, Progress {})
   fallback_chances = chances_from(count_fallbacks(weights, samples))
-  Fitter { weights, features, follows, fallback_chances }
+  Fitter { weights, features, follows, links, fallback_chances }
 }
 
 fn Fitter.run_pass(edit self, samples: [Sample], order: [Int]) {
   for edit progress in @follows { progress.saving = 0.0 }
+  for edit progress in @links { progress.saving = 0.0 }
   var predictor = Predictor(), counts = List.filled(@fallback_chances.size, 0)
   for at in order {
     Sample { symbols, source } = samples[at]
@@ -84,6 +95,12 @@ fn Fitter.learn(edit self, predictor: Predictor, right: Int) {
       step(edit @weights.follows.all[hint].weight, edit @follows[hint], gradient, hint_rate)
     }
 
+    if guess.link is some(hint) {
+      without = @chance_without_link(guess, chance, predictor.lone_follow)
+      @links[hint].saving += @saving(guess, at == right, chance, without, fallback_chance)
+      step(edit @weights.links.all[hint].weight, edit @links[hint], gradient, hint_rate)
+    }
+
     for slot in guess.features {
       if slot != 0 {
         step(edit @weights.features[slot], edit @features[slot], gradient, feature_rate)
@@ -96,7 +113,13 @@ fn Fitter.learn(edit self, predictor: Predictor, right: Int) {
 fn Fitter.chance_without_follow(self, guess: Guess, chance: F64) -> F64? {
   hint = @weights.follows.all[try guess.follow]
   if guess.symbol > unknown and guess.position is none { return none }
-  chance * odds_of(-hint.weight)
+  agreement = if guess.position is none { 0 } else { @weights.features[guess.features[0]] }
+  chance * odds_of(-hint.weight - agreement)
+}
+
+fn Fitter.chance_without_link(self, guess: Guess, chance: F64, lone_follow: u16) -> F64? {
+  hint = @weights.follows.all[try guess.follow]
+  chance * odds_of(hint.weight + @weights.features[lone_follow] - guess.score)
 }
 
 // The bits that a hint saved on one token, by raising a guess's chance from `without`. It's below 0

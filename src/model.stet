@@ -16,10 +16,11 @@ pub fn Model.put(self, edit encoder: Encoder) {
   @weights.put(edit encoder)
 }
 
-pub fn Model.get(edit decoder: Decoder) -> Model {
+// `source_symbol_count` is 0 for a language that's coded by itself.
+pub fn Model.get(edit decoder: Decoder, source_symbol_count: Int) -> Model {
   vocabulary = Vocabulary.get(edit decoder)
   frequencies = Frequencies.get(edit decoder, vocabulary.symbol_count())
-  weights = Weights.get(edit decoder, vocabulary.symbol_count())
+  weights = Weights.get(edit decoder, source_symbol_count, vocabulary.symbol_count())
   Model { vocabulary, frequencies, weights }
 }
 

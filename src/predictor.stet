@@ -4,7 +4,7 @@
 // A guess's score is the sum of the weights that speak for it, and its chance is in proportion to
 // two to the power of that score.
 import ./coverage { Coverage }
-import ./hints { one_bit }
+import ./hints { Hint, one_bit }
 import ./source { Source }
 import ./vocabulary { end_of_text, unknown }
 import ./weights { Feature, Weights }
@@ -15,13 +15,14 @@ pub const ending = 0
 pub const spelling = 1
 pub const fallback = 2
 
-type Features = [u16; 3]
+type Features = [u16; 4]
 
 pub data Guess {
   symbol: Int,
   score: Int,
   features: Features,
   follow: u32? = none,    // the hint from the token before
+  link: u32? = none,      // the hint from the source word
   position: Int? = none,  // the source word that it would account for
 }
 
@@ -29,12 +30,20 @@ pub type Predictor {
   pub readonly guesses: List<Guess>,
   pub readonly ends: List<Int>,  // the running totals of the guesses' odds
   places: List<Int>,  // where each symbol's guess is, unless the guess there has another symbol
+  pub readonly lone_follow: u16,
   previous: Int,
   coverage: Coverage,
 }
 
 pub fn Predictor.new() -> Predictor {
-  Predictor { guesses: [], ends: [], places: [], previous: end_of_text, coverage: Coverage() }
+  Predictor {
+    guesses: [],
+    ends: [],
+    places: [],
+    lone_follow: 0,
+    previous: end_of_text,
+    coverage: Coverage(),
+  }
 }
 
 pub fn Predictor.start(edit self, source: Source) {
@@ -45,17 +54,21 @@ pub fn Predictor.start(edit self, source: Source) {
 
 // Fills `guesses` and `ends` for the next token.
 pub fn Predictor.predict(edit self, weights: Weights, source: Source) {
-  upcoming = @upcoming(source)
-  to_end = source.words.size - @coverage.cursor
-  @guesses.clear()
-  @add_standing(weights, end_of_text, [
+  pending = @count_pending(weights, source)
+  outlook = 4 * @upcoming(weights, source) + min(pending, 3)
+  ending_features: Features = [
     Feature.ending.slot(@coverage.balance + 8),
-    Feature.ending_at.slot(to_end),
+    Feature.ending_at.slot(source.words.size - @coverage.cursor),
+    Feature.ending_pending.slot(pending),
     0,
-  ])
-  @add_standing(weights, unknown, [Feature.spelling.slot(upcoming), 0, 0])
-  @add_standing(weights, unknown, [Feature.fallback.slot(upcoming), 0, 0])
-  @add_follows(weights, Feature.lone_follow.slot(upcoming))
+  ]
+
+  @guesses.clear()
+  @add_standing(weights, end_of_text, ending_features)
+  @add_standing(weights, unknown, [Feature.spelling.slot(outlook), 0, 0, 0])
+  @add_standing(weights, unknown, [Feature.fallback.slot(outlook), 0, 0, 0])
+  @lone_follow = Feature.lone_follow.slot(outlook)
+  @add_follows(weights, @lone_follow)
   @add_from_source(weights, source)
   @total_odds()
 }
@@ -75,10 +88,22 @@ pub fn Predictor.advance(edit self, source: Source, guess: Int, symbol: Int) {
   }
 }
 
-// Says whether the next uncovered source word is missing (0), rare (1) or known (2).
-fn Predictor.upcoming(self, source: Source) -> Int {
+// Says whether the next uncovered source word is missing (0), has no links (1) or has some (2).
+fn Predictor.upcoming(self, weights: Weights, source: Source) -> Int {
   position = @coverage.next_uncovered() else return 0
-  if source.words[position].symbol == unknown { 1 } else { 2 }
+  if @is_pending(weights, source, position) { 2 } else { 1 }
+}
+
+// Whether a source word has a known translation, which hasn't come yet.
+fn Predictor.is_pending(self, weights: Weights, source: Source, position: Int) -> Bool {
+  not @coverage.is_covered[position] and weights.links.row_size(source.words[position].symbol) > 0
+}
+
+fn Predictor.count_pending(self, weights: Weights, source: Source) -> Int {
+  (start, end) = @coverage.window()
+  var count = 0
+  for position in start..end { count += Int(@is_pending(weights, source, position)) }
+  count
 }
 
 fn Predictor.place_of(self, symbol: Int) -> Int? {
@@ -105,29 +130,46 @@ fn Predictor.add_follows(edit self, weights: Weights, lone_follow: u16) {
       @guesses[hint.symbol].follow = u32(at)
     } else {
       score = hint.weight + weights.features[lone_follow]
-      @add(Guess { symbol: hint.symbol, score, features: [lone_follow, 0, 0], follow: u32(at) })
+      @add(Guess { symbol: hint.symbol, score, features: [lone_follow, 0, 0, 0], follow: u32(at) })
     }
   }
 }
 
+// Each source word within reach suggests its translations and its copies.
 fn Predictor.add_from_source(edit self, weights: Weights, source: Source) {
   (start, end) = @coverage.window()
+  var skipped = 0
   for position in start..end {
     word = source.words[position]
-    place = @place_feature(position)
-    @offer(weights, source, word.copied, position, [
-      0,
-      place,
-      Feature.copying.slot(Int(word.shape)),
-    ])
-    if word.converted is some(symbol) {
-      @offer(weights, source, symbol, position, [
-        0,
-        place,
-        Feature.converting.slot(Int(word.shape)),
-      ])
+    features: Features = [0, @place_feature(position), Feature.skipping.slot(skipped), 0]
+    placed = Guess { symbol: unknown, score: score_of(weights, features), features, position }
+
+    (first_link, links_end) = weights.links.row(word.symbol)
+    for at in first_link..links_end {
+      Hint { symbol, weight, .. } = weights.links.all[at]
+      @offer(weights, source, Guess {
+        ..placed,
+        symbol,
+        score: placed.score + weight,
+        link: u32(at),
+      })
     }
+
+    copying = Feature.copying.slot(Int(word.shape))
+    @offer(weights, source, placed.as_copy(weights, word.copied, copying))
+    if word.converted is some(symbol) {
+      converting = Feature.converting.slot(Int(word.shape))
+      @offer(weights, source, placed.as_copy(weights, symbol, converting))
+    }
+
+    skipped += Int(@is_pending(weights, source, position))
   }
+}
+
+fn Guess.as_copy(self, weights: Weights, symbol: Int, feature: u16) -> Guess {
+  var guess = Guess { ..self, symbol, score: @score + weights.features[feature] }
+  guess.features[3] = feature
+  guess
 }
 
 // Where a source word lies from the one that was translated last, and whether it's still wanted.
@@ -142,28 +184,19 @@ fn Predictor.place_feature(self, position: Int) -> u16 {
   }
 }
 
-// Adds the guess that a source word suggests. If several suggest one symbol, the best is kept. The
-// first feature is left for this function to fill.
-fn Predictor.offer(
-  edit self,
-  weights: Weights,
-  source: Source,
-  symbol: Int,
-  position: Int,
-  features: Features,
-) {
-  place = @place_of(symbol)
-  var guess = Guess { symbol, score: 0, features, position }
+// Adds the guess that a source word suggests. If several suggest one symbol, the best is kept.
+fn Predictor.offer(edit self, weights: Weights, source: Source, take guess: Guess) {
+  place = @place_of(guess.symbol)
 
   // A copy is a word outside the vocabulary, so a hint at one of those is a hint at it.
-  hinted = if source.is_copy(symbol) { spelling } else { place }
+  hinted = if source.is_copy(guess.symbol) { spelling } else { place }
   if hinted is some(at) and @guesses[at].follow is some(follow) {
+    agreement = Feature.agreement.slot(0)
     guess.follow = follow
-    guess.features[0] = Feature.agreement.slot(0)
-    guess.score += weights.follows.all[follow].weight
+    guess.features[0] = agreement
+    guess.score += weights.follows.all[follow].weight + weights.features[agreement]
   }
 
-  guess.score += score_of(weights, guess.features)
   at = place else return @add(guess)
   if @guesses[at].position is none or guess.score > @guesses[at].score { @guesses[at] = guess }
 }

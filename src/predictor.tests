@@ -8,7 +8,11 @@ const tea = 3
 fn drinks() -> Vocabulary { Vocabulary.of([copy "milk".bytes, copy "tea".bytes]) }
 
 fn weights_with(take follows: List<Hint>) -> Weights {
-  Weights { features: List.filled(slot_count, 0), follows: Hints.of(follows, 4) }
+  Weights {
+    features: List.filled(slot_count, 0),
+    follows: Hints.of(follows, 4),
+    links: Hints.of([], 4),
+  }
 }
 
 test "the token before adds its guesses, and each bit of weight doubles the odds" {

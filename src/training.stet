@@ -1,4 +1,5 @@
 // Learns a language's model from its texts.
+import ./alignment
 import ./fitting { Sample, hint_cost, weight_for }
 import ./frequencies { Frequencies }
 import ./hints { Hint, Hints }
@@ -8,8 +9,9 @@ import ./tokens
 import ./vocabulary { Vocabulary, end_of_text, unknown }
 import ./weights { Weights, slot_count }
 
-// Every hint after a token is scored each time that it comes, so this bounds the time per token.
+// All of a cue's hints are scored each time that it comes, so these bound the time per token.
 const max_follows = 64
+const max_links = 16
 
 // A word that can be copied needs no place in the vocabulary, but one this common earns it by the
 // hints that it can then have.
@@ -19,7 +21,7 @@ const common_count = 8
 pub fn train_alone(texts: [[u8]]) -> Model {
   vocabulary = choose_vocabulary(texts, List.filled(texts.size, "".bytes))
   samples = texts.map(text => sample_of(text, Source.empty(vocabulary), vocabulary))
-  fit(vocabulary, samples)
+  fit(vocabulary, samples, Hints.of([], 0))
 }
 
 // Learns to code each text when its source, which is in the other language, is known.
@@ -31,13 +33,13 @@ pub fn train_from(sources: [[u8]], source_vocabulary: Vocabulary, texts: [[u8]])
     texts.size,
     at => sample_of(texts[at], Source.of(sources[at], source_vocabulary, vocabulary), vocabulary),
   )
-  fit(vocabulary, samples)
+  fit(vocabulary, samples, propose_links(samples, source_vocabulary.symbol_count()))
 }
 
-fn fit(take vocabulary: Vocabulary, samples: [Sample]) -> Model {
+fn fit(take vocabulary: Vocabulary, samples: [Sample], take links: Hints) -> Model {
   follows = propose_follows(samples, vocabulary.symbol_count())
   (weights, counts) =
-    fitting.fit(Weights { features: List.filled(slot_count, 0), follows }, samples)
+    fitting.fit(Weights { features: List.filled(slot_count, 0), follows, links }, samples)
   Model { vocabulary, frequencies: Frequencies.of(counts), weights }
 }
 
@@ -90,11 +92,33 @@ fn propose_follows(samples: [Sample], symbol_count: Int) -> Hints {
     }
   }
 
-  var proposed = List<Hint>()
-  for edit row in rows {
-    row.sort_by(((saving, _)) => -saving)
-    for (_, hint) in row.first_items(max_follows) { proposed.push(hint) }
+  best_of(rows, max_follows)
+}
+
+// Proposes a hint for each two words that were aligned more than once.
+fn propose_links(samples: [Sample], cue_count: Int) -> Hints {
+  var counts = List.filled(cue_count, 0)
+  for sample in samples {
+    for word in sample.source.words { counts[word.symbol] += 1 }
   }
 
-  Hints.of(proposed, symbol_count)
+  var rows = List.filled(cue_count, List<(F64, Hint)>())
+  for link, count in alignment.count_links(samples, cue_count) {
+    if count < 2 { continue }
+    weight = weight_for(4.0 * F64(count) / F64(counts[link.cue] + 1))
+    rows[link.cue].push((F64(count), Hint { cue: link.cue, symbol: link.symbol, weight }))
+  }
+
+  best_of(rows, max_links)
+}
+
+// Takes each cue's hints with their merits, and keeps the best few.
+fn best_of(take rows: List<List<(F64, Hint)>>, limit: Int) -> Hints {
+  var best = List<Hint>()
+  for edit row in rows {
+    row.sort_by(((merit, _)) => -merit)
+    for (_, hint) in row.first_items(limit) { best.push(hint) }
+  }
+
+  Hints.of(best, rows.size)
 }

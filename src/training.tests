@@ -16,7 +16,9 @@ fn check_translation(model: Model, source: Source, text: [u8]) -> Int {
   bytes = encoder.finish()
 
   var model_decoder = Decoder(model_bytes), decoder = Decoder(bytes)
-  expect Model.get(edit model_decoder).get_text(edit decoder, edit predictor, source) == text
+  expect Model.get(edit model_decoder, model.weights.links.cue_count())
+      .get_text(edit decoder, edit predictor, source)
+    == text
   bytes.size
 }
 
@@ -68,4 +70,21 @@ test "new numbers and names are copied, and still code when they differ from the
 test "a name that's too far away to copy is spelled" {
   source = "with ".repeat(40) + "QuartzJumbo"
   expect translated_sizes([(source, "QuartzJumbo")])[0] > 8
+}
+
+test "a translation costs almost nothing, and a wrong one still codes" {
+  arabic = "عدس مدخّن مع روبيان"
+  sizes =
+    translated_sizes([("Smoked lentils with shrimp", arabic), ("Cold rice with fish", arabic)])
+  expect sizes[0] <= 1 and sizes[1] >= 4
+}
+
+test "it learns that an Arabic adjective comes after its noun" {
+  source = "Fried fish with rice"
+  sizes = translated_sizes([
+    (source, "سمك مقلي مع أرز"),
+    (source, "مقلي سمك مع أرز"),
+    (source, "أرز مقلي مع سمك"),
+  ])
+  expect sizes[0] <= 1 and sizes[1] > sizes[0] and sizes[2] > sizes[0]
 }

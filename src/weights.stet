@@ -8,10 +8,12 @@ pub table Feature | values: Int {
   absent          | 1   // fills a guess's unused places, and always weighs nothing
   ending          | 17  // the end of the text, by how many source words are left over
   ending_at       | 5   // the same, by how far the cursor is from the source's end
-  spelling        | 3   // a spelled token, by what the next uncovered source word is
-  fallback        | 3   // a word that no guess names, by the same
-  lone_follow     | 3   // a word that only the token before suggests, by the same
+  ending_pending  | 4   // the same, by how many linked source words are still uncovered
+  spelling        | 12  // a spelled token, by that and by what the next uncovered source word is
+  fallback        | 12  // a word that no guess names, by the same
+  lone_follow     | 12  // a word that only the token before suggests, by the same
   agreement       | 1   // a word that both the token before and the source suggest
+  skipping        | 4   // a source word, by how many uncovered linked words are before it
   copying         | 6   // a copy, by its shape
   converting      | 6   // a copy with the other script's digits, by its shape
   jump            | 13  // an uncovered source word, by where it is from the cursor
@@ -36,11 +38,13 @@ const feature_step = one_bit / 4
 pub data Weights {
   features: List<Weight>,
   follows: Hints,  // The cue is the token before, or `end_of_text` at the start.
+  links: Hints,    // The cue is a word of the source.
 }
 
 pub fn Weights.round(edit self) {
   for edit weight in @features { weight = rounded(weight, feature_step) }
   @follows.round_weights()
+  @links.round_weights()
 }
 
 pub fn Weights.put(self, edit encoder: Encoder) {
@@ -49,13 +53,16 @@ pub fn Weights.put(self, edit encoder: Encoder) {
   var series = Series()
   for weight in @features { series.put_signed(edit encoder, weight / feature_step) }
   @follows.put(edit encoder)
+  @links.put(edit encoder)
 }
 
-pub fn Weights.get(edit decoder: Decoder, symbol_count: Int) -> Weights {
+pub fn Weights.get(edit decoder: Decoder, source_symbol_count: Int, symbol_count: Int) -> Weights {
   var series = Series(), features = List<Weight>()
   for _ in 0..slot_count {
     features.push(get_weight(edit decoder, edit series, feature_step))
   }
 
-  Weights { features, follows: Hints.get(edit decoder, symbol_count, symbol_count) }
+  follows = Hints.get(edit decoder, symbol_count, symbol_count)
+  links = Hints.get(edit decoder, source_symbol_count, symbol_count)
+  Weights { features, follows, links }
 }
