@@ -34,7 +34,8 @@ fn run(command: Command) {
   match command {
     :pack(pairs, options) => {
       out = options.out.path()
-      write(out, packer.pack(read_input(pairs, out)))
+      packings = packer.pack(read_input(pairs, out))
+      write(out, packings.best().bytes)
     }
     :unpack(packed, options) => {
       out = if options.out is some(file) { file.path() } else { none }
@@ -68,6 +69,10 @@ fn main() -> u8 {
       range.Damaged(_) => io.report(1, "pairpack: the packed file is damaged")
       packer.NoSuchPair(e) =>
         io.report(1, "pairpack: there's no pair {e.number}: the file has {e.pair_count}")
+      packer.FailedCheck(_) => io.report(
+        3,
+        "pairpack: the result didn't unpack to the input, which is a bug. Nothing was written",
+      )
       OutputIsInput(_) => io.report(2, "pairpack: the output would overwrite the input")
       io.Error(e) => io.report(2, "pairpack: {e}")
     }

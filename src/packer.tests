@@ -17,16 +17,28 @@ table Piece   | bytes: List<u8> {
 
 fn text_of(pieces: [Piece]) -> List<u8> { pieces.flat_map(piece => piece.bytes) }
 
+fn Packings.by_plan(self, plan: Plan) -> read Packing {
+  match plan {
+    :separate => @separate
+    :english_first => @english_first
+    :arabic_first => @arabic_first
+  }
+}
+
+fn check_every_plan(input: [u8]) {
+  packings = pack(input)
+  for plan in Plan.all { expect unpack(packings.by_plan(plan).bytes) == input }
+}
+
 test "both texts come back byte for byte" (lines: List<(List<Piece>, List<Piece>)>) {
   pairs =
     lines.map(((english, arabic)) => Pair { english: text_of(english), arabic: text_of(arabic) })
-  input = samples.file_of(pairs)
-  expect unpack(pack(input)) == input
+  check_every_plan(samples.file_of(pairs))
 }
 
 test "a pair decodes when every other pair's bytes are gone" {
   pairs = samples.pairs(40)
-  packed = pack(samples.file_of(pairs))
+  packed = pack(samples.file_of(pairs)).by_plan(each(Plan.all)).bytes
   whole = archive.parse(packed)
   for at, pair in pairs {
     alone = Archive { ..whole, records: [whole.records[at]] }.bytes()
@@ -37,5 +49,32 @@ test "a pair decodes when every other pair's bytes are gone" {
 
 test "files with next to nothing in them come back" {
   input = each("", "\t", "\t\n", "\t\n\t\n\t", "a\t", "\tب")
-  expect unpack(pack(input)) == input.bytes
+  check_every_plan(input)
+}
+
+test "the choice counts the model, and not just the pairs" {
+  packings = Packings {
+    pair_count: 1,
+    separate: Packing { plan: :separate, bytes: List.filled(30, 0), model_size: 5 },
+    english_first: Packing { plan: :english_first, bytes: List.filled(21, 0), model_size: 20 },
+    arabic_first: Packing { plan: :arabic_first, bytes: List.filled(20, 0), model_size: 10 },
+  }
+
+  expect packings.best().plan == :arabic_first
+}
+
+test "swapping the columns swaps the language that comes first" {
+  pairs = samples.pairs(300)
+  swapped = pairs.map(pair => Pair { english: pair.arabic, arabic: pair.english })
+  (packings, mirrored) = (pack(samples.file_of(pairs)), pack(samples.file_of(swapped)))
+  expect Set.of([packings.best().plan, mirrored.best().plan])
+    == Set.of([Plan.english_first, Plan.arabic_first])
+  expect packings.english_first.model_size == mirrored.arabic_first.model_size
+}
+
+test "texts that have nothing to do with each other are coded separately" {
+  pairs = samples.pairs(60)
+  shuffled =
+    List.filled_by(30, at => Pair { english: pairs[at].english, arabic: pairs[30 + at].arabic })
+  expect pack(samples.file_of(shuffled)).best().plan == :separate
 }
