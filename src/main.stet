@@ -5,6 +5,7 @@ import ./archive
 import ./corpus
 import ./packer
 import ./range
+import ./report
 
 // Packs pairs of English and Arabic texts, using each language to predict the other.
 data Options { command: Command }
@@ -34,8 +35,10 @@ fn run(command: Command) {
   match command {
     :pack(pairs, options) => {
       out = options.out.path()
-      packings = packer.pack(read_input(pairs, out))
+      input = read_input(pairs, out)
+      packings = packer.pack(input)
       write(out, packings.best().bytes)
+      io.print_error(report.text(packings, input.size))
     }
     :unpack(packed, options) => {
       out = if options.out is some(file) { file.path() } else { none }

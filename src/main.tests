@@ -1,5 +1,8 @@
 // These tests run the real main on a simulated machine.
-import server/scenarios { CommandResult, check_all_or_nothing, read_file, run_command, write_file }
+import server/scenarios {
+  CommandResult, check_all_or_nothing, read_file, read_file_bytes, run_command, write_file,
+}
+import ./samples
 
 const menu = "Tea\tشَايٌ\nSeat 12A\t\u{200f}المقعد 12A\nTea, 5 AED\tشاي، ٥ دراهم\n"
 
@@ -50,5 +53,18 @@ test "whatever fails, the packed file is the old one or the new one" with scenar
   with_tool(() => {
     write_file("packed", "old")
     check_all_or_nothing("pack menu -o packed")
+  })
+}
+
+test "the reported total is the size of the file, and the saving is over a third" with scenarios {
+  with_tool(() => {
+    write_file("cabin", samples.file_of(samples.pairs(300)))
+    lines =
+      run_command("pack cabin -o packed").stderr.replace(",", "").lines().map(line => "{line}")
+    size = (read_file_bytes("packed") else []).size
+    separate = lines[2].words().last()?.to_int() else 0
+    expect lines.count(line => line.ends_with(" {size}  written")) == 1
+    expect lines[5].starts_with("Saving over separate coding: {separate - size} bytes")
+    expect 3 * size < 2 * separate
   })
 }
