@@ -23,7 +23,7 @@ pub type Speller { slots: List<Slot> }
 
 // `text_size` is about how many bytes it will learn. Both ends have to give the same number.
 pub fn Speller.new(text_size: Int) -> Speller {
-  slot_bits = (u64(text_size).bit_width() + 4).clamp(10, 22)
+  slot_bits = (u64(text_size).bit_width() + 6).clamp(12, 22)
   Speller { slots: List.filled(1 << slot_bits, Slot {}) }
 }
 

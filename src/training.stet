@@ -15,7 +15,7 @@ const max_links = 16
 
 // A word that can be copied needs no place in the vocabulary, but one this common earns it by the
 // hints that it can then have.
-const common_count = 8
+const common_count = 20
 
 // Learns to code texts by themselves.
 pub fn train_alone(texts: [[u8]]) -> Model {
