@@ -16,6 +16,9 @@ pub data Sample { symbols: List<Int>, source: Source }
 const hint_rate = 1.0
 const feature_rate = 0.3
 
+// Most guesses are wrong and unlikely. They have little to teach, and would take most of the time.
+const negligible_chance = 0.002
+
 // What's pruned after each pass. Never both tables at once: where a link and a follow say the same
 // thing, each looks useless beside the other.
 type Pruning = nothing | follows | links
@@ -35,7 +38,7 @@ type Fitter {
 // Returns the weights, rounded for the file, and how often each symbol is coded by the fallback.
 pub fn fit(take weights: Weights, samples: [Sample]) -> (Weights, List<Int>) {
   var order = List.filled_by(samples.size, at => at), rng = random.new(0)
-  var fitter = Fitter(weights, samples)
+  var fitter = Fitter(weights)
   symbol_count = fitter.fallback_chances.size
   for pruning in schedule {
     rng.shuffle(edit order)  // Neighbors tend to be alike, and would pull the weights their way.
@@ -52,11 +55,11 @@ pub fn fit(take weights: Weights, samples: [Sample]) -> (Weights, List<Int>) {
   (take fitter.weights, counts)
 }
 
-fn Fitter.new(take weights: Weights, samples: [Sample]) -> Fitter {
+fn Fitter.new(take weights: Weights) -> Fitter {
   features = List.filled(weights.features.size, Progress {})
   follows = List.filled(weights.follows.all.size, Progress {})
   links = List.filled(weights.links.all.size, Progress {})
-  fallback_chances = chances_from(count_fallbacks(weights, samples))
+  fallback_chances = chances_from(List.filled(weights.follows.cue_count(), 0))
   Fitter { weights, features, follows, links, fallback_chances }
 }
 
@@ -88,6 +91,7 @@ fn Fitter.learn(edit self, predictor: Predictor, right: Int) {
   for at, guess in predictor.guesses {
     chance = F64(ends[at] - start) * per_odds
     start = ends[at]
+    if at != right and chance < negligible_chance { continue }
     gradient = F64(Int(at == right)) - chance
     if guess.follow is some(hint) {
       without = @chance_without_follow(guess, chance)
@@ -133,7 +137,7 @@ fn Fitter.saving(
   fallback_chance: F64,
 ) -> F64 {
   total_without = 1.0 - chance + (without else 0.0)
-  if not is_right { return total_without.log2() }
+  if not is_right { return quick_log2(total_without) }
   right_without = without else (fallback_chance * @fallback_chances[guess.symbol])
   (chance * total_without / right_without).log2()
 }
@@ -181,6 +185,11 @@ fn count_fallbacks(weights: Weights, samples: [Sample]) -> List<Int> {
 fn chances_from(counts: [Int]) -> List<F64> {
   total = F64(counts.sum() + 2)
   counts.map(count => F64(count + 2) / total)
+}
+
+// Near 1, where nearly all of its arguments are, this is within 1% and much quicker.
+fn quick_log2(x: F64) -> F64 {
+  if 0.75 < x < 1.33 { 2.885 * (x - 1.0) / (x + 1.0) } else { x.log2() }
 }
 
 fn odds_of(score: Int) -> F64 { (F64(score) / F64(one_bit)).exp2() }

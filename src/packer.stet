@@ -49,12 +49,11 @@ fn unpacks_to(packed: [u8], input: [u8]) -> Bool {
 fn pack_every_way(plain: Corpus) -> Packings {
   english = plain.pairs.map(pair => pair.english[..])
   arabic = plain.pairs.map(pair => pair.arabic[..])
-  (english_alone, arabic_alone) =
-    parallel.both_complete(() => training.train_alone(english), () => training.train_alone(arabic))
-  (arabic_from_english, english_from_arabic) = parallel.both_complete(
-    () => training.train_from(english, english_alone.vocabulary, arabic),
-    () => training.train_from(arabic, arabic_alone.vocabulary, english),
-  )
+  ((english_alone, arabic_from_english), (arabic_alone, english_from_arabic)) =
+    parallel.both_complete(
+      () => training.train(english, arabic),
+      () => training.train(arabic, english),
+    )
 
   Packings {
     pair_count: plain.pairs.size,

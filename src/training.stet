@@ -1,4 +1,5 @@
 // Learns a language's model from its texts.
+import parallel
 import ./alignment
 import ./fitting { Sample, hint_cost, weight_for }
 import ./frequencies { Frequencies }
@@ -17,22 +18,28 @@ const max_links = 16
 // hints that it can then have.
 const common_count = 20
 
-// Learns to code texts by themselves.
-pub fn train_alone(texts: [[u8]]) -> Model {
-  vocabulary = choose_vocabulary(texts, List.filled(texts.size, "".bytes))
+// Learns to code the first texts by themselves, and each second text when its first is known.
+pub fn train(first: [[u8]], second: [[u8]]) -> (Model, Model) {
+  require first.size == second.size
+
+  vocabulary = choose_vocabulary(first, List.filled(first.size, "".bytes))
+  parallel.both_complete(
+    () => train_alone(first, vocabulary),
+    () => train_from(first, vocabulary, second),
+  )
+}
+
+fn train_alone(texts: [[u8]], vocabulary: Vocabulary) -> Model {
   samples = texts.map(text => sample_of(text, Source.empty(vocabulary), vocabulary))
   fit(vocabulary, samples, Hints.of([], 0))
 }
 
-// Learns to code each text when its source, which is in the other language, is known.
-pub fn train_from(sources: [[u8]], source_vocabulary: Vocabulary, texts: [[u8]]) -> Model {
-  require sources.size == texts.size
-
+fn train_from(sources: [[u8]], source_vocabulary: Vocabulary, texts: [[u8]]) -> Model {
   vocabulary = choose_vocabulary(texts, sources)
-  samples = List.filled_by(
-    texts.size,
-    at => sample_of(texts[at], Source.of(sources[at], source_vocabulary, vocabulary), vocabulary),
-  )
+  samples = List.filled_by(texts.size, at => {
+    sample_of(texts[at], Source.of(sources[at], source_vocabulary, vocabulary), vocabulary)
+  })
+
   fit(vocabulary, samples, propose_links(samples, source_vocabulary.symbol_count()))
 }
 

@@ -3,7 +3,7 @@ import ./range { Decoder, Encoder }
 import ./samples
 
 // Codes a text with the model, and decodes it with a copy that has been written and read. Returns
-// the coded size.
+// the coded size in bits, which is how many bytes it takes eight times over.
 fn check_round_trip(model: Model, text: [u8]) -> Int {
   check_translation(model, Source.empty(model.vocabulary), text)
 }
@@ -11,48 +11,51 @@ fn check_round_trip(model: Model, text: [u8]) -> Int {
 fn check_translation(model: Model, source: Source, text: [u8]) -> Int {
   var model_encoder = Encoder(), encoder = Encoder(), predictor = Predictor()
   model.put(edit model_encoder)
-  model.put_text(edit encoder, edit predictor, source, text)
+  for _ in 0..8 { model.put_text(edit encoder, edit predictor, source, text) }
   model_bytes = model_encoder.finish()
   bytes = encoder.finish()
 
   var model_decoder = Decoder(model_bytes), decoder = Decoder(bytes)
-  expect Model.get(edit model_decoder, model.weights.links.cue_count())
-      .get_text(edit decoder, edit predictor, source)
-    == text
+  restored = Model.get(edit model_decoder, model.weights.links.cue_count())
+  for _ in 0..8 {
+    expect restored.get_text(edit decoder, edit predictor, source) == text
+  }
+
   bytes.size
 }
+
+fn model_of(texts: [[u8]]) -> Model { train(texts, List.filled(texts.size, "".bytes)).0 }
 
 const menu: [Str; 3] = ["Hot tea with milk", "Hot coffee with milk", "Iced tea, or iced coffee"]
 
 test "a model codes texts that it has never seen" (text: List<u8>) {
-  _ = check_round_trip(train_alone(menu.map(line => line.bytes)), text)
-  _ = check_round_trip(train_alone([]), text)
+  _ = check_round_trip(model_of(menu.map(line => line.bytes)), text)
+  _ = check_round_trip(model_of([]), text)
 }
 
 test "known words take less room than spelled ones" {
-  model = train_alone(menu.map(line => line.bytes))
-  expect check_round_trip(model, "Hot tea with milk") <= 2
-  expect check_round_trip(model, "Hot tea with honey") > 5
+  model = model_of(menu.map(line => line.bytes))
+  expect check_round_trip(model, "Hot tea with milk") <= 16
+  expect check_round_trip(model, "Hot tea with honey") > 40
 }
 
 test "words in their usual order cost almost nothing, and in another they still code" {
   notice = "Please keep your seat belt fastened while you are seated"
-  model = train_alone(List.filled(30, notice.bytes))
-  expect check_round_trip(model, notice) <= 1
-  expect check_round_trip(model, "seated are you while fastened belt seat your keep Please") > 5
+  model = model_of(List.filled(30, notice.bytes))
+  expect check_round_trip(model, notice) <= 2
+  expect check_round_trip(model, "seated are you while fastened belt seat your keep Please") > 40
 }
 
 test "a hint that doesn't pay for its room is dropped" {
-  model = train_alone(["a b", "a b", "a c", "c a", "b a", "c b"].map(line => line.bytes))
+  model = model_of(["a b", "a b", "a c", "c a", "b a", "c b"].map(line => line.bytes))
   expect model.weights.follows.all == []
 }
 
 // Learns Arabic from English on the samples, and returns the size of each given Arabic text.
 fn translated_sizes(cases: [(Str, Str)]) -> List<Int> {
   pairs = samples.pairs(300)
-  english = pairs.map(pair => pair.english[..])
-  known = train_alone(english).vocabulary
-  model = train_from(english, known, pairs.map(pair => pair.arabic[..]))
+  (first, model) = train(pairs.map(pair => pair.english[..]), pairs.map(pair => pair.arabic[..]))
+  known = first.vocabulary
   cases.map(
     ((source, text)) => check_translation(model, Source.of(source, known, model.vocabulary), text)
   )
@@ -64,19 +67,19 @@ test "new numbers and names are copied, and still code when they differ from the
     ("Earn 31415926 miles with QuartzJumbo", arabic),
     ("Earn 27 miles with Skyab", arabic),
   ])
-  expect sizes[0] <= 1 and sizes[1] > 15
+  expect sizes[0] <= 2 and sizes[1] > 120
 }
 
 test "a name that's too far away to copy is spelled" {
   source = "with ".repeat(40) + "QuartzJumbo"
-  expect translated_sizes([(source, "QuartzJumbo")])[0] > 8
+  expect translated_sizes([(source, "QuartzJumbo")])[0] > 64
 }
 
 test "a translation costs almost nothing, and a wrong one still codes" {
   arabic = "عدس مدخّن مع روبيان"
   sizes =
     translated_sizes([("Smoked lentils with shrimp", arabic), ("Cold rice with fish", arabic)])
-  expect sizes[0] <= 1 and sizes[1] >= 4
+  expect sizes[0] <= 2 and sizes[1] >= 32
 }
 
 test "it learns that an Arabic adjective comes after its noun" {
@@ -86,5 +89,5 @@ test "it learns that an Arabic adjective comes after its noun" {
     (source, "مقلي سمك مع أرز"),
     (source, "أرز مقلي مع سمك"),
   ])
-  expect sizes[0] <= 1 and sizes[1] > sizes[0] and sizes[2] > sizes[0]
+  expect sizes[0] <= 2 and sizes[1] >= sizes[0] + 4 and sizes[2] >= sizes[0] + 4
 }
