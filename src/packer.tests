@@ -1,4 +1,9 @@
+import crc
+import ./range
 import ./samples
+
+const saved_plain: [u8] = embed "../test/saved/cabin.tsv"
+const saved_packed: [u8] = embed "../test/saved/cabin.ppk"
 
 table Piece   | bytes: List<u8> {
   tea         | "tea".bytes
@@ -77,4 +82,21 @@ test "texts that have nothing to do with each other are coded separately" {
   shuffled =
     List.filled_by(30, at => Pair { english: pairs[at].english, arabic: pairs[30 + at].arabic })
   expect pack(samples.file_of(shuffled)).best().plan == :separate
+}
+
+// Any change to the tokens, the speller or the predictor changes the format. If this fails, files
+// that were packed earlier would be misread, so give the new format a new magic number.
+test "a file that was packed earlier still unpacks" { expect unpack(saved_packed) == saved_plain }
+
+// The checksum stops accidents, so this makes it right again, to reach the code behind it.
+test "a forged file is refused or decoded, with no crash" (edits: List<(u16, u8)>) {
+  var forged = copy saved_packed[..saved_packed.size - 4]
+  for (at, byte) in edits.first_items(3) { forged[4 + Int(at) * 31 % (forged.size - 4)] = byte }
+  forged.put_le32(crc.crc32(0, forged))
+  _ = unpack(forged) catch range.Damaged(_) { return }
+}
+
+test "any bytes at all are refused or decoded as a record, with no crash" (record: List<u8>) {
+  coder = codec.parse(archive.parse(saved_packed).model)
+  _ = coder.decode([record[..]]) catch range.Damaged(_) { return }
 }
