@@ -35,10 +35,7 @@ fn run(command: Command) {
   match command {
     :pack(pairs, options) => {
       out = options.out.path()
-      input = read_input(pairs, out)
-      packings = packer.pack(input)
-      write(out, packings.best().bytes)
-      io.print_error(report.text(packings, input.size))
+      pack_to(out, read_input(pairs, out))
     }
     :unpack(packed, options) => {
       out = if options.out is some(file) { file.path() } else { none }
@@ -49,6 +46,15 @@ fn run(command: Command) {
       write(none, corpus.Corpus { pairs, ends_with_newline: true }.bytes())
     }
   }
+}
+
+fn pack_to(out: Path?, input: [u8]) {
+  // Nothing is written that wouldn't give the input back.
+  claim before write(_, bytes) { packer.unpacks_to(bytes, input) }
+
+  packings = packer.pack(input)
+  write(out, packings.best().bytes)
+  io.print_error(report.text(packings, input.size))
 }
 
 fn read_input(input: cli.FileOrDash, out: Path?) -> List<u8> {

@@ -41,7 +41,7 @@ pub fn pack(input: [u8]) -> Packings {
   packings
 }
 
-fn unpacks_to(packed: [u8], input: [u8]) -> Bool {
+pub fn unpacks_to(packed: [u8], input: [u8]) -> Bool {
   output = unpack(packed) catch _ { return false }
   output == input
 }

@@ -100,3 +100,9 @@ test "any bytes at all are refused or decoded as a record, with no crash" (recor
   coder = codec.parse(archive.parse(saved_packed).model)
   _ = coder.decode([record[..]]) catch range.Damaged(_) { return }
 }
+
+test "the check before writing refuses a wrong or damaged file" {
+  expect unpacks_to(saved_packed, saved_plain)
+  expect not unpacks_to(saved_packed, saved_plain[..saved_plain.size - 1])
+  expect not unpacks_to(saved_packed[..saved_packed.size - 1], saved_plain)
+}

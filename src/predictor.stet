@@ -218,6 +218,7 @@ fn score_of(weights: Weights, features: Features) -> Int {
 // The best guess has odds of about 2^16, and one that trails it has less, but never 0.
 fn odds_at(shortfall: Int) -> Int {
   require shortfall >= 0
+  claim result >= 1  // So however wrong the model is, the right guess can still be coded.
 
   bits = shortfall / one_bit
   if bits > 16 { return 1 }
