@@ -15,6 +15,8 @@ pub const ending = 0
 pub const spelling = 1
 pub const fallback = 2
 
+// Slots of `Weights.features`, with 0 for none. A guess from the source has them in this order:
+// agreement, place, skipping, and the kind of copy.
 type Features = [u16; 4]
 
 pub data Guess {
@@ -30,7 +32,7 @@ pub type Predictor {
   pub readonly guesses: List<Guess>,
   pub readonly ends: List<Int>,  // the running totals of the guesses' odds
   places: List<Int>,  // where each symbol's guess is, unless the guess there has another symbol
-  pub readonly lone_follow: u16,
+  pub readonly lone_follow: u16,  // the slot of that feature, at this token
   previous: Int,
   coverage: Coverage,
 }
@@ -57,7 +59,7 @@ pub fn Predictor.predict(edit self, weights: Weights, source: Source) {
   pending = @count_pending(weights, source)
   outlook = 4 * @upcoming(weights, source) + min(pending, 3)
   ending_features: Features = [
-    Feature.ending.slot(@coverage.balance + 8),
+    Feature.ending.slot(@coverage.balance),
     Feature.ending_at.slot(source.words.size - @coverage.cursor),
     Feature.ending_pending.slot(pending),
     0,
@@ -176,11 +178,11 @@ fn Guess.as_copy(self, weights: Weights, symbol: Int, feature: u16) -> Guess {
 fn Predictor.place_feature(self, position: Int) -> u16 {
   distance = position - @coverage.cursor
   if @coverage.is_covered[position] {
-    Feature.revisit.slot(distance + 3)
+    Feature.revisit.slot(distance)
   } else if @coverage.strays == 0 {
-    Feature.jump.slot(distance + 6)
+    Feature.jump.slot(distance)
   } else {
-    Feature.late_jump.slot(distance - @coverage.strays + 7)
+    Feature.late_jump.slot(distance - @coverage.strays)
   }
 }
 

@@ -42,9 +42,7 @@ test "odds follow the power of two, and never reach zero" (shortfall: u32) {
 
 test "a word that's accounted for gives way to one that isn't" {
   var weights = weights_with([]), predictor = Predictor()
-  for value in 0..Feature.revisit.values {
-    weights.features[Feature.revisit.slot(value)] = -one_bit
-  }
+  for value in -3..=1 { weights.features[Feature.revisit.slot(value)] = -one_bit }
 
   source = Source.of("tea milk tea", drinks(), drinks())
   predictor.start(source)
@@ -78,11 +76,11 @@ fn plain_scores(weights: Weights, source: Source, previous: Int, origins: [Int?]
   for at in near {
     placed = weights.of(:skipping, pending.count(other => other < at))
       + if not uncovered.has(at) {
-        weights.of(:revisit, at - cursor + 3)
+        weights.of(:revisit, at - cursor)
       } else if strays == 0 {
-        weights.of(:jump, at - cursor + 6)
+        weights.of(:jump, at - cursor)
       } else {
-        weights.of(:late_jump, at - cursor - strays + 7)
+        weights.of(:late_jump, at - cursor - strays)
       }
 
     word = words[at]
@@ -108,7 +106,7 @@ fn plain_scores(weights: Weights, source: Source, previous: Int, origins: [Int?]
   accounted =
     Set.of(origins.filter_map(origin => origin)).size + origins.count(origin => origin is none)
   scores[unknown] = weights.of(:spelling, outlook) + (follows.get(unknown) else 0)
-  scores[end_of_text] = weights.of(:ending, words.size - accounted + 8)
+  scores[end_of_text] = weights.of(:ending, words.size - accounted)
     + weights.of(:ending_at, words.size - cursor)
     + weights.of(:ending_pending, pending.size)
     + (follows.get(end_of_text) else 0)
