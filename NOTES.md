@@ -16,3 +16,19 @@
 4. The language that's coded first is the one that gives the smaller file, model included.
 5. The sizes and the saving that I'm told are the real ones.
 6. A damaged file is refused, and never shown to a passenger as some other text.
+
+## Other rules
+- A line with no tab, even a blank one, is refused with its number. Either text may be empty.
+- Tabs after a line's first belong to the Arabic text. So does the carriage return of a CR LF.
+- Neither column is checked for its language, or for being UTF-8.
+- Where translation saves nothing, the languages are coded separately, and the saving is 0. On a tie
+  between the two orders, English is first.
+- The report's "pairs" column includes the header, the index and the checksum. Its percentage is
+  rounded down.
+- One checksum covers the whole file, so damage anywhere makes `get` refuse every pair.
+- `get` ends each pair with a line feed, even the last one of a file that had none.
+- An output file is replaced whole or not at all, and can't be the file that's named as the input.
+- Source words more than 24 tokens from where the translation has got to aren't used. A very long
+  text that loses its place still comes back exactly, but saves little.
+- Names are copied only where they keep their spelling. One in the other alphabet is a word like any
+  other, and is learned if it recurs.
