@@ -32,7 +32,7 @@ which is 15% less than separate coding. `xz -9e` gives 93 KB, and can't decode o
 four cores, packing those takes 0.6 s, unpacking 0.07 s, and getting one pair 0.03 s.
 
 Everything is held in memory: packing 200,000 pairs (28 MB) takes about a minute and 2 GB. Input
-that isn't text comes back exactly, but can grow by a third.
+that isn't text comes back exactly, but grows: random bytes did by 29%.
 
 ## How it works
 - A text is cut into words and the gaps between them (`tokens`). Words that recur make up the
