@@ -40,8 +40,8 @@ that isn't text comes back exactly, but grows: random bytes did by 29%.
 - For each token, the `predictor` makes a few guesses: words that tend to follow the last one, the
   translations of nearby source words, and copies of them, with 25 also offered as ٢٥. A guess is
   scored by where its source word lies, and whether that's accounted for already (`coverage`).
-- `alignment` proposes the translations. `fitting` learns the scores, and drops every entry that
-  costs more room in the model than it saves in the pairs.
+- `alignment` proposes the translations. `fitting` learns the scores, and drops the entries that
+  it estimates to cost more room in the model than they save in the pairs.
 - The choices are range coded. The file's layout is at the top of src/archive.stet.
 
 ## What's proved and what's tested

@@ -51,6 +51,28 @@ test "a hint that doesn't pay for its room is dropped" {
   expect model.weights.follows.all == []
 }
 
+test "a link that doesn't pay for its room is dropped, and one that does is kept" {
+  // "enjoy" is aligned with its translation too, but every text ends with that anyway.
+  dishes = [("fish", "سمك"), ("rice", "أرز"), ("eggs", "بيض")]
+  pairs = List.filled_by(120, at => {
+    (english, arabic) = dishes[at % 3]
+    samples.pair(if at < 60 { "{english} enjoy" } else { "{english}" }, "{arabic} بالعافية")
+  })
+
+  (first, model) = train(pairs.map(pair => pair.english[..]), pairs.map(pair => pair.arabic[..]))
+  cues = model.weights.links.all.map(link => first.vocabulary.word(link.cue).utf8_lossy())
+  expect cues == ["eggs", "fish", "rice"]
+}
+
+test "a word is learned if it would be spelled twice, however many texts there are" {
+  padding = List.filled(each(0, 1000), "")
+  texts = ["once twice", "twice"] + List.filled(19, "Doha") + List.filled(20, "Dubai") + padding
+  sources = ["", ""] + List.filled(39, "Doha Dubai") + padding
+  vocabulary = choose_vocabulary(texts.map(text => text.bytes), sources.map(text => text.bytes))
+  expect ["once", "twice", "Doha", "Dubai"].filter(word => vocabulary.symbol_of(word) != unknown)
+    == ["twice", "Dubai"]
+}
+
 // Learns Arabic from English on the samples, and returns the size of each given Arabic text.
 fn translated_sizes(cases: [(Str, Str)]) -> List<Int> {
   pairs = samples.pairs(300)
