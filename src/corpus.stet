@@ -10,8 +10,24 @@ pub data Corpus { pairs: List<Pair>, ends_with_newline: Bool }
 pub data MissingTab { line_number: Int }
 
 pub fn parse(input: [u8]) -> Corpus {
+  // The pairs are the input's lines, in order, each cut at its first tab.
+  claim if succeeds { result.pairs.map(line_of) == lines_of(input) }
+  claim if succeeds {
+    every pair in result.pairs { not pair.english.has('\t') }
+  }
+
+  claim if succeeds { result.file() == input }
+
+  // Nothing is refused but a line with no tab.
+  claim fails == any line in lines_of(input) { not line.has('\t') }
+
   var pairs = List<Pair>(), rest = input
   while not rest.is_empty() {
+    invariant pairs.map(line_of) + lines_of(rest) == lines_of(input)
+    invariant every pair in pairs { not pair.english.has('\t') }
+    invariant pairs.flat_map(ended_line_of) + rest == input
+    invariant pairs.is_empty() or input[input.size - rest.size - 1] == '\n'
+
     (line, after) = rest.cut('\n')
     (english, some(arabic)) = line.cut('\t') else fail MissingTab { line_number: pairs.size + 1 }
     pairs.push(Pair { english, arabic })
@@ -22,8 +38,16 @@ pub fn parse(input: [u8]) -> Corpus {
 }
 
 pub fn Corpus.bytes(self) -> List<u8> {
+  claim result == @file()
+
   var output = List<u8>()
   for at, pair in @pairs {
+    invariant if at < @pairs.size {
+      output == @pairs[..at].flat_map(ended_line_of)
+    } else {
+      output == @file()
+    }
+
     output.extend(pair.english)
     output.push('\t')
     output.extend(pair.arabic)
@@ -31,4 +55,28 @@ pub fn Corpus.bytes(self) -> List<u8> {
   }
 
   output
+}
+
+// Writing the pairs out gives back the file that they were read from.
+pub proof fn reads_back(input: [u8]) {
+  claim if parse(input) returns corpus { corpus.bytes() == input }
+}
+
+pub spec fn Corpus.file(self) -> [u8] {
+  last = @pairs.last() else return []
+  @pairs[..@pairs.size - 1].flat_map(ended_line_of)
+    + if @ends_with_newline { ended_line_of(last) } else { line_of(last) }
+}
+
+spec fn line_of(pair: Pair) -> List<u8> { pair.english + ['\t'] + pair.arabic }
+
+spec fn ended_line_of(pair: Pair) -> List<u8> { line_of(pair) + ['\n'] }
+
+// A last line needs no line feed, and nothing after the last line feed isn't a line.
+spec fn lines_of(input: [u8]) -> List<List<u8>> {
+  decreases input.size
+
+  if input.is_empty() { return [] }
+  end = input.find('\n') else return [input]
+  [input[..end]] + lines_of(input[end + 1..])
 }
