@@ -119,8 +119,12 @@ fn mix(hash: u64, value: Int) -> u64 {
 }
 
 pub fn letters_of(token: [u8]) -> List<Letter> {
+  claim result.flat_map(letter_bytes) == token
+
   var letters = List<Letter>(), at = 0
   while at < token.size {
+    invariant at <= token.size and letters.flat_map(letter_bytes) == token[..at]
+
     if token[at] is 0xd8..=0xdb and token.get(at + 1) is some(tail) and tail is 0x80..=0xbf {
       letters.push(256 + 64 * (Int(token[at]) - 0xd8) + (Int(tail) - 0x80))
       at += 2
@@ -134,8 +138,12 @@ pub fn letters_of(token: [u8]) -> List<Letter> {
 }
 
 pub fn bytes_of(letters: [Letter]) -> List<u8> {
+  claim result == letters.flat_map(letter_bytes)
+
   var bytes = List<u8>()
-  for letter in letters {
+  for at, letter in letters {
+    invariant bytes == letters[..at].flat_map(letter_bytes)
+
     if letter < 256 {
       bytes.push(u8(letter))
     } else {
@@ -144,4 +152,11 @@ pub fn bytes_of(letters: [Letter]) -> List<u8> {
   }
 
   bytes
+}
+
+// Any bytes can be written as letters.
+pub proof fn letters_read_back(token: [u8]) { claim bytes_of(letters_of(token)) == token }
+
+pub spec fn letter_bytes(letter: Letter) -> List<u8> {
+  if letter < 256 { [u8(letter)] } else { [u8(0xd4 + letter / 64), u8(0x80 + letter % 64)] }
 }

@@ -7,10 +7,18 @@
 pub type Kind = arabic | other_word | gap
 
 pub fn split(text: [u8]) -> List<[u8]> {
-  tested claim join(result) == text
+  claim joined(result) == text
 
   var tokens = List<[u8]>(), start = 0, follows_word = false
   while start < text.size {
+    // A space that was left out is put back only once the next word comes.
+    spec owes_space = ends_with_word(tokens) and not follows_word
+
+    invariant 0 <= start <= text.size
+    invariant joined(tokens) + (if owes_space { [' '] } else { [] }) == text[..start]
+    invariant if follows_word { ends_with_word(tokens) }
+    invariant if owes_space { start < text.size and char_at(text, start).0 != :gap }
+
     (kind, end) = run_at(text, start)
     token = text[start..end]
     if follows_word and kind != :gap { tokens.push(token[..0]) }
@@ -22,6 +30,22 @@ pub fn split(text: [u8]) -> List<[u8]> {
 
   tokens
 }
+
+// The tokens in a row, with a space between each two words.
+pub spec fn joined(tokens: [[u8]]) -> [u8] {
+  last = tokens.last() else return []
+  before = tokens[..tokens.size - 1]
+  joined(before)
+    + (if ends_with_word(before) and kind_of(last) != :gap { [' '] } else { [] })
+    + last
+}
+
+spec fn ends_with_word(tokens: [[u8]]) -> Bool {
+  tokens.last() is some(last) and kind_of(last) != :gap
+}
+
+// Joining undoes splitting, for any bytes.
+pub proof fn reads_back(text: [u8]) { claim join(split(text)) == text }
 
 pub type Joiner { text: List<u8>, follows_word: Bool }
 
@@ -37,8 +61,16 @@ pub fn Joiner.add(edit self, token: [u8]) {
 pub fn Joiner.finish(take self) -> List<u8> { @text }
 
 fn join(tokens: [[u8]]) -> List<u8> {
+  claim result == joined(tokens)
+
   var joiner = Joiner()
-  for token in tokens { joiner.add(token) }
+  for at, token in tokens {
+    invariant joiner.text == joined(tokens[..at])
+    invariant joiner.follows_word == ends_with_word(tokens[..at])
+
+    joiner.add(token)
+  }
+
   joiner.finish()
 }
 
@@ -48,6 +80,11 @@ pub fn kind_of(token: [u8]) -> Kind {
 
 // Returns the kind of the character at `start`, and where the run of that kind ends.
 fn run_at(text: [u8], start: Int) -> (Kind, Int) {
+  require 0 <= start < text.size
+  claim start < result.1 <= text.size
+  claim result.0 == char_at(text, start).0 and result.0 == kind_of(text[start..result.1])
+  claim result.1 == text.size or char_at(text, result.1).0 != result.0
+
   (kind, first_size) = char_at(text, start)
   var end = start + first_size
   while end < text.size {
