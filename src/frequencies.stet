@@ -1,12 +1,13 @@
 // Codes a symbol by how common it is, whatever comes before it.
 import ./numbers { Series }
-import ./range { Damaged, Decoder, Encoder, max_total }
+import ./range { Damaged, Decoder, Encoder, is_rising, max_total }
 
 // A count is kept only to the nearest power of two, which is its level. Level 0 is for a count of
 // 0, and still has some weight, so every symbol can be coded.
 const max_level = 36
 
 pub type Frequencies { levels: List<Int>, ends: List<Int> }
+  claim is_rising(@ends)
 
 pub fn Frequencies.of(counts: [Int]) -> Frequencies {
   from_levels(counts.map(count => u64(count + count * 2 / 5).bit_width()))
@@ -15,6 +16,8 @@ pub fn Frequencies.of(counts: [Int]) -> Frequencies {
 fn from_levels(take levels: List<Int>) -> Frequencies {
   var ends = List<Int>(), total = 0
   for level in levels {
+    invariant is_rising(ends) and total == (ends.last() else 0)
+
     total += weight_of(level)
     ends.push(total)
   }

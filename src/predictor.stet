@@ -5,6 +5,7 @@
 // two to the power of that score.
 import ./coverage { Coverage }
 import ./hints { Hint, one_bit }
+import ./range { is_rising }
 import ./source { Source }
 import ./vocabulary { end_of_text, unknown }
 import ./weights { Feature, Weights }
@@ -36,6 +37,7 @@ pub type Predictor {
   previous: Int,
   coverage: Coverage,
 }
+  claim is_rising(@ends)  // Every guess has some odds.
 
 pub fn Predictor.new() -> Predictor {
   Predictor {
@@ -208,6 +210,8 @@ fn Predictor.total_odds(edit self) {
   for guess in @guesses { best = max(best, guess.score) }
   @ends.clear()
   for guess in @guesses {
+    invariant is_rising(@ends) and total == (@ends.last() else 0)
+
     total += odds_at(best - guess.score)
     @ends.push(total)
   }

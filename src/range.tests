@@ -1,10 +1,10 @@
 type Weight = Int where 1 <= it <= 1 << 32
-type Step = bit(Chance, Bool) | choice(before: Weight, own: Weight, after: Weight, index: u8)
+type Call = bit(Chance, Bool) | choice(before: Weight, own: Weight, after: Weight, index: u8)
 
-test "any run of bits and choices reads back" (steps: List<Step>) {
+test "any run of bits and choices reads back" (calls: List<Call>) {
   var encoder = Encoder(), ideal_bits = 0.0
-  for step in steps {
-    match step {
+  for call in calls {
+    match call {
       :bit(chance, bit) => {
         encoder.put_bit(chance, bit)
         ideal_bits -= (F64(if bit { chance } else { certain - chance }) / 65536.0).log2()
@@ -20,8 +20,8 @@ test "any run of bits and choices reads back" (steps: List<Step>) {
   expect F64(bytes.size) <= ideal_bits / 8.0 + 1.01
 
   var decoder = Decoder(bytes)
-  for step in steps {
-    match step {
+  for call in calls {
+    match call {
       :bit(chance, bit) => expect decoder.bit(chance) == bit
       :choice(a, b, c, index) => expect decoder.choice([a, a + b, a + b + c]) == index % 3
     }
