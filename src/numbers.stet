@@ -2,10 +2,12 @@
 //
 // A number n is written as the count of bits in n + 1, in unary, and then those bits. The count and
 // the first few bits have learned odds, and the rest are taken to be even.
-import ./range { Chance, Damaged, Decoder, Encoder, certain }
+part proofs/numbers
+
+import ./range { Chance, Damaged, Decoder, Encoder, Script, Step, certain }
 
 const max_width = 48
-const learned_bits = 4
+const learned_slots = 1 << 4
 
 // How often a bit has been clear and set.
 data Tally { clear: Int = 0, set: Int = 0 }
@@ -18,61 +20,140 @@ fn Tally.count(edit self, bit: Bool) {
   if bit { @set += 1 } else { @clear += 1 }
 }
 
-fn Tally.put(edit self, edit encoder: Encoder, bit: Bool) {
-  encoder.put_bit(@chance(), bit)
-  @count(bit)
-}
-
-fn Tally.get(edit self, edit decoder: Decoder) -> Bool {
-  bit = decoder.bit(@chance())
-  @count(bit)
-  bit
-}
-
 // The writer and the reader each start a new Series, and have to make the same calls on it.
 // For each width, slot 0 says whether the number is wider, and the others go by its leading bits.
-pub type Series { tallies: List<[Tally; 1 << learned_bits]> }
+pub type Series {
+  tallies: List<[Tally; learned_slots]>,
+  pub readonly marks: ProofOnly<List<Mark>>,  // all the bits so far
+}
+  claim every width, row in @tallies {
+    every slot, tally in row {
+      tally.clear == @marks.count_of(Mark { width, slot, bit: false })
+        and tally.set == @marks.count_of(Mark { width, slot, bit: true })
+    }
+  }
 
 pub fn Series.new() -> Series {
-  Series { tallies: List.filled(max_width + 1, [Tally {}; 1 << learned_bits]) }
+  claim result.marks == []
+
+  Series { tallies: List.filled(max_width + 1, [Tally {}; learned_slots]), marks: proof_only([]) }
 }
 
 pub fn Series.put(edit self, edit encoder: Encoder, number: Int) {
   require 0 <= number < 1 << max_width
+  claim @marks == old @marks + marks_of(number)
+  claim encoder.steps == old encoder.steps + steps_of(old @marks, marks_of(number))
 
+  spec marks = marks_of(number)
+  spec steps = steps_of(@marks, marks)
   code = number + 1
   width = u64(code).bit_width() - 1
-  for narrower in 0..=width { @tallies[narrower][0].put(edit encoder, narrower < width) }
+  prove width == width_of(number)
+  for narrower in 0..width + 1 {
+    invariant @marks == old @marks + marks[..narrower]
+    invariant encoder.steps == old encoder.steps + steps[..narrower]
+
+    @put_bit(edit encoder, narrower, 0, narrower < width)
+  }
+
   for place in reverse 0..width {
-    leading = code >> (place + 1)
-    bit = (code >> place) & 1 == 1
-    if leading < 1 << learned_bits {
-      @tallies[width][leading].put(edit encoder, bit)
-    } else {
-      encoder.put_bit(certain / 2, bit)
-    }
+    invariant @marks == old @marks + marks[..marks.size - place]
+    invariant encoder.steps == old encoder.steps + steps[..marks.size - place]
+
+    @put_bit(edit encoder, width, code >> (place + 1), (code >> place) & 1 == 1)
   }
 }
 
 pub fn Series.get(edit self, edit decoder: Decoder) -> Int {
+  claim every script: Script {
+    every number: Int {
+      if (old self).reads((old decoder).ahead(script), number) {
+        succeeds
+          and result == number
+          and @marks == old @marks + marks_of(number)
+          and decoder.ahead(script) == (old decoder).ahead(script)[marks_of(number).size..]
+      }
+    }
+  }
+
   var width = 0
-  while @tallies[width][0].get(edit decoder) {
+  loop {
+    invariant every script: Script {
+      every number: Int {
+        if (old self).reads((old decoder).ahead(script), number) {
+          width <= width_of(number)
+            and @marks == old @marks + marks_of(number)[..width]
+            and decoder.ahead(script) == (old decoder).ahead(script)[width..]
+        }
+      }
+    }
+
+    if not @get_bit(edit decoder, width, 0) { break }
     if width == max_width { fail Damaged {} }
     width += 1
   }
 
   var code = 1
-  for _ in 0..width {
-    bit = if code < 1 << learned_bits {
-      @tallies[width][code].get(edit decoder)
-    } else {
-      decoder.bit(certain / 2)
+  for done in 0..width {
+    invariant every script: Script {
+      every number: Int {
+        if (old self).reads((old decoder).ahead(script), number) {
+          width == width_of(number)
+            and code == (number + 1) >> (width - done)
+            and @marks == old @marks + marks_of(number)[..width + 1 + done]
+            and decoder.ahead(script) == (old decoder).ahead(script)[width + 1 + done..]
+        }
+      }
     }
 
-    code = 2 * code + Int(bit)
+    prove every number: Int { gains_a_bit(number + 1, width - done - 1) } by {
+      next_bit(number + 1, width - done - 1)
+    }
+
+    code = 2 * code + Int(@get_bit(edit decoder, width, code))
   }
 
   code - 1
+}
+
+// Whether these steps start with a number, as this series would write it next.
+pub spec fn Series.reads(self, ahead: [Step], number: Int) -> Bool {
+  is_codable(number) and steps_of(@marks, marks_of(number)).is_prefix_of(ahead)
+}
+
+fn Series.put_bit(edit self, edit encoder: Encoder, width: Int, slot: Int, bit: Bool) {
+  claim @marks == old @marks + [Mark { width, slot, bit }]
+  claim encoder.steps == old encoder.steps + [step_of(old @marks, Mark { width, slot, bit })]
+
+  encoder.put_bit(@chance(width, slot), bit)
+  @count(width, slot, bit)
+}
+
+fn Series.get_bit(edit self, edit decoder: Decoder, width: Int, slot: Int) -> Bool {
+  claim if succeeds { @marks == old @marks + [Mark { width, slot, bit: result }] }
+  claim every script: Script {
+    if (old decoder).ahead(script).first() is some(:bit(chance, bit))
+        and chance == chance_after(old @marks, width, slot) {
+      succeeds and result == bit and decoder.ahead(script) == (old decoder).ahead(script)[1..]
+    }
+  }
+
+  bit = decoder.bit(@chance(width, slot))
+  @count(width, slot, bit)
+  bit
+}
+
+fn Series.chance(self, width: Int, slot: Int) -> Chance {
+  claim result == chance_after(@marks, width, slot)
+
+  if slot < learned_slots { @tallies[width][slot].chance() } else { certain / 2 }
+}
+
+fn Series.count(edit self, width: Int, slot: Int, bit: Bool) {
+  claim @marks == old @marks + [Mark { width, slot, bit }]
+
+  if slot < learned_slots { @tallies[width][slot].count(bit) }
+  @marks = proof_only(@marks + [Mark { width, slot, bit }])
 }
 
 // The numbers 0, -1, 1, -2… are written as 0, 1, 2, 3…
