@@ -6,10 +6,13 @@
 //   index     the same. It's a range-coded stream: how many records, and then each one's size
 //   records   one for each pair, with nothing between them
 //   4 bytes   the CRC-32 of all that comes before, lowest byte first
+part proofs/archive
+
 import crc
 import cursor
-import ./numbers { Series }
-import ./range { Damaged, Decoder, Encoder }
+import leb128
+import ./numbers { Mark, Series, is_codable, marks_of, steps_of, steps_of_more }
+import ./range { Damaged, Decoder, Encoder, Script, Step, spells }
 
 const magic = "PPK1"
 
@@ -17,12 +20,37 @@ pub data NotAnArchive {}
 
 pub data Archive { ends_with_newline: Bool, model: [u8], records: List<[u8]> }
 
+// A file reads back as the model and the records that were written, whatever they hold.
+pub fn reads_back(archive: Archive) -> Bool {
+  claim succeeds and result
+
+  file = archive.bytes()
+  parse(file) == archive
+}
+
+// If any one byte of a good file is changed, it's refused.
+pub proof fn damage_is_refused(good: [u8], damaged: [u8], at: Int, byte: u8) {
+  require 0 <= at < good.size, byte != good[at], damaged == good.with_item_at(at, byte)
+  claim if parse(good) succeeds { parse(damaged) fails _ }
+
+  if at < good.size - 4 { crc.crc32_shows_change(0, good[..good.size - 4], at, byte) }
+}
+
 pub fn Archive.bytes(self) -> List<u8> {
+  claim is_sealed(result)
+  claim is_layout(result[..result.size - 4], self, index_of(@records))
+
   var output = copy magic.bytes
   output.push(u8(Int(@ends_with_newline)))
   cursor.put_length_prefixed(edit output, @model)
   cursor.put_length_prefixed(edit output, index_of(@records))
-  for record in @records { output.extend(record) }
+  spec head = output
+  for at, record in @records {
+    invariant output == head + @records[..at].flat_map(each => each)
+
+    output.extend(record)
+  }
+
   output.put_le32(crc.crc32(0, output))
   output
 }
@@ -33,6 +61,14 @@ pub fn parse(input: [u8]) -> Archive fails NotAnArchive | Damaged {
     input.le32(input.size - 4) == crc.crc32(0, input[..input.size - 4])
   }
 
+  claim every archive: Archive {
+    every index: List<u8> {
+      if is_sealed(input) and is_layout(input[..input.size - 4], archive, index) {
+        succeeds and result == archive
+      }
+    }
+  }
+
   if not input.starts_with(magic) { fail NotAnArchive {} }
   checked = input[..input.size - 4]
   if input.le32(checked.size) != crc.crc32(0, checked) { fail Damaged {} }
@@ -40,22 +76,81 @@ pub fn parse(input: [u8]) -> Archive fails NotAnArchive | Damaged {
 }
 
 fn parse_sections(checked: [u8]) -> Archive {
+  claim every archive: Archive {
+    every index: List<u8> {
+      if is_layout(checked, archive, index) { succeeds and result == archive }
+    }
+  }
+
   var reader = cursor.new(checked)
   _ = reader.bytes(magic.size)
   newline_flag = reader.u8()
   if newline_flag > 1 { fail Damaged {} }
-  model = reader.length_prefixed()
+  model = read_section(edit reader)
+  index = read_section(edit reader)
+  Archive { ends_with_newline: newline_flag == 1, model, records: cut_records(index, reader.rest) }
+}
 
-  var index = Decoder(reader.length_prefixed()), counts = Series(), sizes = Series()
-  var records = List<[u8]>()
-  for _ in 0..counts.get(edit index) { records.push(reader.bytes(sizes.get(edit index))) }
+fn read_section(edit reader: cursor.Cursor) -> [u8] {
+  from reader
+  claim every bytes: List<u8> {
+    if (old reader.rest).starts_with(section_of(bytes)) {
+      succeeds and result == bytes and old reader.rest == section_of(bytes) + reader.rest
+    }
+  }
+
+  reader.length_prefixed()
+}
+
+// Cuts the rest of the file into records, by the sizes in the index.
+fn cut_records(index: [u8], bytes: [u8]) -> List<[u8]> {
+  from bytes
+  claim every written: List<[u8]> {
+    if is_index(index, written) and bytes == written.flat_map(each => each) {
+      succeeds and result == written
+    }
+  }
+
+  var decoder = Decoder(index), counts = Series(), sizes = Series()
+  var reader = cursor.new(bytes), records = List<[u8]>()
+  count = counts.get(edit decoder)
+  for at in 0..count {
+    invariant every written: List<[u8]> {
+      if is_index(index, written) and bytes == written.flat_map(each => each) {
+        count == written.size
+          and records == written[..at]
+          and reader.rest == written[at..].flat_map(each => each)
+          and sizes.marks == size_marks(written[..at])
+          and decoder.ahead(index_script(written)) == size_steps(written[..at], written[at..])
+      }
+    }
+
+    prove every written: List<[u8]> {
+      if at < written.size { splits_at(written, at) }
+    } by {
+      next_size(written, at)
+    }
+
+    records.push(reader.bytes(sizes.get(edit decoder)))
+  }
+
   if not reader.is_at_end() { fail Damaged {} }
-  Archive { ends_with_newline: newline_flag == 1, model, records }
+  records
 }
 
 fn index_of(records: [[u8]]) -> List<u8> {
+  claim is_index(result, records)
+
   var index = Encoder(), counts = Series(), sizes = Series()
   counts.put(edit index, records.size)
-  for record in records { sizes.put(edit index, record.size) }
+  for at, record in records {
+    invariant every each in records[..at] { is_codable(each.size) }
+    invariant sizes.marks == size_marks(records[..at])
+    invariant index.steps + size_steps(records[..at], records[at..]) == index_script(records).steps
+
+    proof next_size(records, at)
+    sizes.put(edit index, record.size)
+  }
+
   index.finish()
 }

@@ -44,6 +44,11 @@ pub spec fn steps_of(earlier: [Mark], marks: [Mark]) -> List<Step> {
   range_list(0, marks.size).map(at => step_of(earlier + marks[..at], marks[at]))
 }
 
+pub proof fn steps_of_more(earlier: [Mark], marks: [Mark], more: [Mark]) {
+  claim steps_of(earlier, marks + more)
+    == steps_of(earlier, marks) + steps_of(earlier + marks, more)
+}
+
 spec fn step_of(earlier: [Mark], mark: Mark) -> Step {
   :bit(chance_after(earlier, mark.width, mark.slot), mark.bit)
 }
