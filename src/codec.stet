@@ -37,37 +37,84 @@ pub fn parse(bytes: [u8]) -> Codec {
   Codec { plan, first, second }
 }
 
+// Scratch space for each language, which the pairs of a batch share.
+data Predictors { first: Predictor = Predictor(), second: Predictor = Predictor() }
+
 pub fn Codec.encode(self, pairs: [Pair]) -> List<List<u8>> {
   parallel
     .map(pairs.chunks(batch_size).list(), batch => {
-      var predictor = Predictor()
-      batch.map(pair => @encode_one(edit predictor, pair))
+      var predictors = Predictors {}
+      batch.map(pair => @encode_one(pair, edit predictors))
     })
     .flatten()
 }
 
 pub fn Codec.decode(self, records: [[u8]]) -> List<Pair> {
-  parallel
-    .map(records.chunks(batch_size).list(), batch => {
-      var predictor = Predictor()
-      batch.map(record => @decode_one(edit predictor, record))
-    })
-    .flatten()
+  // Each pair is what its record gives by itself, whatever is decoded with it.
+  claim if succeeds { @gives_alone(records, result) }
+  claim if fails {
+    any record in records { @decode_alone(record) is none }
+  }
+
+  batches = records.chunks(batch_size).list()
+  decoded = parallel.map(batches, batch => @decode_batch(batch))
+  proof batches_join(self, batches, decoded)
+  decoded.flatten()
 }
 
-fn Codec.encode_one(self, edit predictor: Predictor, pair: Pair) -> List<u8> {
+pub spec fn Codec.gives_alone(self, records: [[u8]], pairs: [Pair]) -> Bool {
+  records.size == pairs.size and every at, record in records { @decode_alone(record) == pairs[at] }
+}
+
+proof fn batches_join(codec: Codec, batches: [[[u8]]], decoded: [List<Pair>]) {
+  require batches.size == decoded.size
+  require every at, batch in batches { codec.gives_alone(batch, decoded[at]) }
+  claim codec.gives_alone(batches.flat_map(batch => batch), decoded.flat_map(pairs => pairs))
+
+  if batches.size > 0 {
+    batches_join(codec, batches[1..], decoded[1..])
+    prove codec.gives_alone(batches[0], decoded[0])
+    prove batches.flat_map(batch => batch) == batches[0] + batches[1..].flat_map(batch => batch)
+    prove decoded.flat_map(pairs => pairs) == decoded[0] + decoded[1..].flat_map(pairs => pairs)
+  }
+}
+
+fn Codec.decode_batch(self, records: [[u8]]) -> List<Pair> {
+  claim if succeeds { @gives_alone(records, result) }
+  claim if fails {
+    any record in records { @decode_alone(record) is none }
+  }
+
+  var predictors = Predictors {}
+  records.map(record => @decode_one(record, edit predictors))
+}
+
+fn Codec.encode_one(self, pair: Pair, edit predictors: Predictors) -> List<u8> {
   first = if @plan == :arabic_first { pair.arabic[..] } else { pair.english[..] }
   second = if @plan == :arabic_first { pair.english[..] } else { pair.arabic[..] }
   var encoder = Encoder()
-  @first.put_text(edit encoder, edit predictor, Source.empty(@first.vocabulary), first)
-  @second.put_text(edit encoder, edit predictor, @source_of(first), second)
+  @first.put_text(edit encoder, edit predictors.first, Source.empty(@first.vocabulary), first)
+  @second.put_text(edit encoder, edit predictors.second, @source_of(first), second)
   encoder.finish()
 }
 
-fn Codec.decode_one(self, edit predictor: Predictor, record: [u8]) -> Pair {
+fn Codec.decode_one(self, record: [u8], edit predictors: Predictors) -> Pair {
+  claim if succeeds { @decode_alone(record) == result } else { @decode_alone(record) is none }
+
   var decoder = Decoder(record)
-  first = @first.get_text(edit decoder, edit predictor, Source.empty(@first.vocabulary))
-  second = @second.get_text(edit decoder, edit predictor, @source_of(first))
+  first = @first.get_text(edit decoder, Source.empty(@first.vocabulary), edit predictors.first)
+  second = @second.get_text(edit decoder, @source_of(first), edit predictors.second)
+  @pair_of(first, second)
+}
+
+// The pair in a record, from nothing but the model and those bytes.
+pub fn Codec.decode_alone(self, record: [u8]) -> Pair? {
+  (first, decoder) = try @first.text_afresh(Decoder(record), Source.empty(@first.vocabulary))
+  (second, _) = try @second.text_afresh(decoder, @source_of(first))
+  @pair_of(first, second)
+}
+
+fn Codec.pair_of(self, take first: List<u8>, take second: List<u8>) -> Pair {
   if @plan == :arabic_first {
     Pair { english: second, arabic: first }
   } else {

@@ -16,9 +16,17 @@ pub fn Coverage.new() -> Coverage {
 }
 
 pub fn Coverage.start(edit self, source_size: Int) {
+  claim @is_new_for(source_size)
+
   @is_covered.clear()
   @is_covered.grow_to(source_size, false)
   (@cursor, @strays, @balance) = (0, 0, source_size)
+}
+
+pub spec fn Coverage.is_new_for(self, source_size: Int) -> Bool {
+  @is_covered.size == max(source_size, 0)
+    and (every is_covered in @is_covered { not is_covered })
+    and (@cursor, @strays, @balance) == (0, 0, source_size)
 }
 
 // The next token translates or copies the source word at this position.

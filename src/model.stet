@@ -1,7 +1,7 @@
 // The model of one language: all that's needed to code its texts, one at a time.
 import ./frequencies { Frequencies }
 import ./predictor { Predictor, fallback, spelling }
-import ./range { Decoder, Encoder }
+import ./range { Damaged, Decoder, Encoder }
 import ./source { Source }
 import ./speller { Letter, bytes_of, letters_of }
 import ./tokens
@@ -44,11 +44,35 @@ pub fn Model.put_text(
 pub fn Model.get_text(
   self,
   edit decoder: Decoder,
+  source: Source,
+  edit predictor: Predictor,
+) -> List<u8> {
+  // It makes no difference what the predictor was used for before.
+  claim if succeeds {
+    identical(@text_afresh(old decoder, source), some((result, decoder)))
+  }
+
+  claim if fails { @text_afresh(old decoder, source) is none }
+
+  predictor.start(source)
+  @get_tokens(edit decoder, edit predictor, source)
+}
+
+// What `get_text` does, with a predictor that has seen no other text.
+pub fn Model.text_afresh(self, take decoder: Decoder, source: Source) -> (List<u8>, Decoder)? {
+  var predictor = Predictor()
+  predictor.start(source)
+  text = @get_tokens(edit decoder, edit predictor, source) catch Damaged(_) { return none }
+  (text, decoder)
+}
+
+fn Model.get_tokens(
+  self,
+  edit decoder: Decoder,
   edit predictor: Predictor,
   source: Source,
 ) -> List<u8> {
   var text = tokens.Joiner()
-  predictor.start(source)
   loop {
     symbol = @get_symbol(edit decoder, edit predictor, source)
     if symbol == end_of_text { return text.finish() }

@@ -106,3 +106,10 @@ test "the check before writing refuses a wrong or damaged file" {
   expect not unpacks_to(saved_packed, saved_plain[..saved_plain.size - 1])
   expect not unpacks_to(saved_packed[..saved_packed.size - 1], saved_plain)
 }
+
+test "a pair is the same after any other, and on either side of a batch's end" {
+  pairs = samples.pairs(300)
+  packed = pack(samples.file_of(pairs)).by_plan(each(Plan.all)).bytes
+  numbers = List.filled_by(600, at => 1 + at * at % 293) + [300, 300, 1]
+  expect get(packed, numbers) == numbers.map(number => pairs[number - 1])
+}

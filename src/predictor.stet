@@ -31,13 +31,21 @@ pub data Guess {
 
 pub type Predictor {
   pub readonly guesses: List<Guess>,
-  pub readonly ends: List<Int>,  // the running totals of the guesses' odds
-  places: List<Int>,  // where each symbol's guess is, unless the guess there has another symbol
+  pub readonly ends: List<Int>,   // the running totals of the guesses' odds
+  places: List<Int>,              // where each word's guess is, or 0 if it has none
   pub readonly lone_follow: u16,  // the slot of that feature, at this token
   previous: Int,
   coverage: Coverage,
 }
-  claim is_rising(@ends)  // Every guess has some odds.
+  // Every guess has some odds.
+  claim is_rising(@ends)
+  // The first three guesses keep their symbols.
+  claim every at, guess in @guesses { at > fallback or guess.symbol == min(at, unknown) }
+  // No place is left over from an earlier token.
+  claim every symbol, place in @places {
+    place == 0 or (fallback < place < @guesses.size and @guesses[place].symbol == symbol)
+  }
+  claim every at, guess in @guesses { at <= fallback or unknown < guess.symbol < @places.size }
 
 pub fn Predictor.new() -> Predictor {
   Predictor {
@@ -50,10 +58,28 @@ pub fn Predictor.new() -> Predictor {
   }
 }
 
+// It takes time for each symbol that the last text had more or fewer of, so keep a predictor for
+// each language.
 pub fn Predictor.start(edit self, source: Source) {
+  // Nothing is left of the text before, so it can't affect this one.
+  claim @is_new_for(source)
+
+  @forget_guesses()
+  @places.truncate(source.symbol_count())
   @places.grow_to(source.symbol_count(), 0)
+  @lone_follow = 0
   @previous = end_of_text
   @coverage.start(source.words.size)
+}
+
+pub spec fn Predictor.is_new_for(self, source: Source) -> Bool {
+  @guesses == []
+    and @ends == []
+    and @places.size == source.symbol_count()
+    and (every place in @places { place == 0 })
+    and @lone_follow == 0
+    and @previous == end_of_text
+    and @coverage.is_new_for(source.words.size)
 }
 
 // Fills `guesses` and `ends` for the next token.
@@ -67,7 +93,7 @@ pub fn Predictor.predict(edit self, weights: Weights, source: Source) {
     0,
   ]
 
-  @guesses.clear()
+  @forget_guesses()
   @add_standing(weights, end_of_text, ending_features)
   @add_standing(weights, unknown, [Feature.spelling.slot(outlook), 0, 0, 0])
   @add_standing(weights, unknown, [Feature.fallback.slot(outlook), 0, 0, 0])
@@ -113,19 +139,43 @@ fn Predictor.count_pending(self, weights: Weights, source: Source) -> Int {
 fn Predictor.place_of(self, symbol: Int) -> Int? {
   if symbol <= unknown { return symbol }
   place = @places[symbol]
-  if place < @guesses.size and @guesses[place].symbol == symbol { place } else { none }
+  if place > 0 { place } else { none }
+}
+
+fn Predictor.forget_guesses(edit self) {
+  claim never panics
+  claim @guesses == [] and @ends == []
+
+  for at, guess in @guesses {
+    invariant every symbol, place in @places {
+      place == 0
+        or (max(at, fallback + 1) <= place < @guesses.size and @guesses[place].symbol == symbol)
+    }
+
+    if at > fallback { @places[guess.symbol] = 0 }
+  }
+
+  @guesses.clear()
+  @ends.clear()
 }
 
 fn Predictor.add(edit self, guess: Guess) {
+  proved require @guesses.size > fallback and guess.symbol > unknown
+
   @places[guess.symbol] = @guesses.size
   @guesses.push(guess)
 }
 
 fn Predictor.add_standing(edit self, weights: Weights, symbol: Int, features: Features) {
+  proved require @guesses.size <= fallback and symbol == min(@guesses.size, unknown)
+
   @guesses.push(Guess { symbol, score: score_of(weights, features), features })
 }
 
 fn Predictor.add_follows(edit self, weights: Weights, lone_follow: u16) {
+  proved require @guesses.size > fallback
+  claim @guesses.size > fallback
+
   (start, end) = weights.follows.row(@previous)
   for at in start..end {
     hint = weights.follows.all[at]
@@ -141,6 +191,9 @@ fn Predictor.add_follows(edit self, weights: Weights, lone_follow: u16) {
 
 // Each source word within reach suggests its translations and its copies.
 fn Predictor.add_from_source(edit self, weights: Weights, source: Source) {
+  proved require @guesses.size > fallback
+  claim @guesses.size > fallback
+
   (start, end) = @coverage.window()
   var skipped = 0
   for position in start..end {
@@ -190,6 +243,9 @@ fn Predictor.place_feature(self, position: Int) -> u16 {
 
 // Adds the guess that a source word suggests. If several suggest one symbol, the best is kept.
 fn Predictor.offer(edit self, weights: Weights, source: Source, take guess: Guess) {
+  proved require @guesses.size > fallback
+  claim @guesses.size > fallback
+
   place = @place_of(guess.symbol)
 
   // A copy is a word outside the vocabulary, so a hint at one of those is a hint at it.

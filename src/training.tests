@@ -18,7 +18,7 @@ fn check_translation(model: Model, source: Source, text: [u8]) -> Int {
   var model_decoder = Decoder(model_bytes), decoder = Decoder(bytes)
   restored = Model.get(edit model_decoder, model.weights.links.cue_count())
   for _ in 0..8 {
-    expect restored.get_text(edit decoder, edit predictor, source) == text
+    expect restored.get_text(edit decoder, source, edit predictor) == text
   }
 
   bytes.size
