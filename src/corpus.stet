@@ -73,10 +73,28 @@ spec fn line_of(pair: Pair) -> List<u8> { pair.english + ['\t'] + pair.arabic }
 spec fn ended_line_of(pair: Pair) -> List<u8> { line_of(pair) + ['\n'] }
 
 // A last line needs no line feed, and nothing after the last line feed isn't a line.
-spec fn lines_of(input: [u8]) -> List<List<u8>> {
+pub spec fn lines_of(input: [u8]) -> List<List<u8>> {
   decreases input.size
 
   if input.is_empty() { return [] }
   end = input.find('\n') else return [input]
   [input[..end]] + lines_of(input[end + 1..])
+}
+
+// The lines with these numbers, which count from 1, each with a line feed.
+pub spec fn lines_numbered(input: [u8], numbers: [Int]) -> List<u8> {
+  numbers.flat_map(number => (lines_of(input).get(number - 1) else []) + ['\n'])
+}
+
+// Writing out some of a file's pairs gives those lines.
+pub proof fn some_lines(input: [u8], all: Corpus, numbers: [Int], chosen: Corpus) {
+  require all.pairs.map(line_of) == lines_of(input)
+  require chosen.ends_with_newline, chosen.pairs.size == numbers.size
+  require every at, number in numbers { all.pairs.get(number - 1) == chosen.pairs[at] }
+  claim chosen.file() == lines_numbered(input, numbers)
+
+  prove chosen.file() == chosen.pairs.flat_map(ended_line_of)
+  prove every count in 0..=numbers.size {
+    chosen.pairs[..count].flat_map(ended_line_of) == lines_numbered(input, numbers[..count])
+  }
 }

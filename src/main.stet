@@ -41,16 +41,14 @@ fn run(command: Command) {
       out = if options.out is some(file) { file.path() } else { none }
       write(out, packer.unpack(read_input(packed, out)))
     }
-    :get(packed, numbers) => {
-      pairs = packer.get(read_input(packed, none), numbers)
-      write(none, corpus.Corpus { pairs, ends_with_newline: true }.bytes())
-    }
+    :get(packed, numbers) => write(none, packer.get(read_input(packed, none), numbers))
   }
 }
 
 fn pack_to(out: Path?, input: [u8]) {
   // Nothing is written that wouldn't give the input back.
   claim before write(_, bytes) { packer.unpacks_to(bytes, input) }
+  claim before write(_, bytes) { packer.holds(bytes, input) }
 
   packings = packer.pack(input)
   write(out, packings.best().bytes)

@@ -2,7 +2,7 @@
 import parallel
 import ./archive { Archive }
 import ./codec { Codec, Plan }
-import ./corpus { Corpus, Pair }
+import ./corpus { Corpus, Pair, lines_numbered, lines_of }
 import ./training
 
 pub data NoSuchPair { number: Int, pair_count: Int }
@@ -35,15 +35,31 @@ pub fn Packings.best(self) -> read Packing {
 
 pub fn pack(input: [u8]) -> Packings {
   claim if succeeds { unpacks_to(result.best().bytes, input) }
+  claim if succeeds { holds(result.best().bytes, input) }
 
   packings = pack_every_way(corpus.parse(input))
   if not unpacks_to(packings.best().bytes, input) { fail FailedCheck {} }
   packings
 }
 
+// It compares pairs and not just the file's bytes, since `get` needs each in its own record.
 pub fn unpacks_to(packed: [u8], input: [u8]) -> Bool {
-  output = unpack(packed) catch _ { return false }
-  output == input
+  claim if result { holds(packed, input) }
+
+  (contents_of(packed) == corpus.parse(input)) catch _ { false }
+}
+
+// Whether a packed file has a record for each of the input's pairs, which gives that pair by
+// itself. `unpack` and `get` claim what they return for such a file.
+pub spec fn holds(packed: [u8], input: [u8]) -> Bool {
+  corpus.parse(input) returns plain and holds_pairs(packed, plain)
+}
+
+spec fn holds_pairs(packed: [u8], plain: Corpus) -> Bool {
+  archive.parse(packed) returns sections
+    and codec.parse(sections.model) returns coder
+    and coder.gives_alone(sections.records, plain.pairs)
+    and sections.ends_with_newline == plain.ends_with_newline
 }
 
 fn pack_every_way(plain: Corpus) -> Packings {
@@ -85,18 +101,64 @@ fn pack_with(coder: Codec, plain: Corpus) -> Packing {
 }
 
 pub fn unpack(packed: [u8]) -> List<u8> {
-  Archive { ends_with_newline, model, records } = archive.parse(packed)
-  Corpus { pairs: codec.parse(model).decode(records), ends_with_newline }.bytes()
-}
-
-// Decodes just the pairs with these numbers, which count from 1 as the input's lines do.
-pub fn get(packed: [u8], numbers: [Int]) -> List<Pair> {
-  Archive { model, records, .. } = archive.parse(packed)
-  var chosen = List<[u8]>()
-  for number in numbers {
-    if not 1 <= number <= records.size { fail NoSuchPair { number, pair_count: records.size } }
-    chosen.push(records[number - 1])
+  claim every input: List<u8> {
+    if holds(packed, input) { succeeds and result == input }
   }
 
-  codec.parse(model).decode(chosen)
+  contents_of(packed).bytes()
+}
+
+fn contents_of(packed: [u8]) -> Corpus {
+  claim if succeeds { holds_pairs(packed, result) }
+  claim every plain: Corpus {
+    if holds_pairs(packed, plain) { succeeds and result == plain }
+  }
+
+  Archive { ends_with_newline, model, records } = archive.parse(packed)
+  Corpus { pairs: codec.parse(model).decode(records), ends_with_newline }
+}
+
+// Decodes just the pairs with these numbers, which count from 1, and returns a line for each.
+pub fn get(packed: [u8], numbers: [Int]) -> List<u8> {
+  // It gives the input's lines with those numbers, in any order and however few are asked for. It
+  // refuses only a number that has no line.
+  claim every input: List<u8> {
+    if holds(packed, input) {
+      if every number in numbers { 1 <= number <= lines_of(input).size } {
+        succeeds and result == lines_numbered(input, numbers)
+      } else {
+        fails NoSuchPair
+      }
+    }
+  }
+
+  chosen = Corpus { pairs: pairs_numbered(packed, numbers), ends_with_newline: true }
+  prove every input: List<u8> {
+    if holds(packed, input) { chosen.file() == lines_numbered(input, numbers) }
+  } by {
+    if corpus.parse(input) returns plain { corpus.some_lines(input, plain, numbers, chosen) }
+  }
+
+  chosen.bytes()
+}
+
+fn pairs_numbered(packed: [u8], numbers: [Int]) -> List<Pair> {
+  claim every plain: Corpus {
+    if holds_pairs(packed, plain) {
+      if every number in numbers { 1 <= number <= plain.pairs.size } {
+        succeeds
+          and result.size == numbers.size
+          and every at, number in numbers { result[at] == plain.pairs[number - 1] }
+      } else {
+        fails NoSuchPair
+      }
+    }
+  }
+
+  Archive { model, records, .. } = archive.parse(packed)
+  if numbers.first_where(number => not 1 <= number <= records.size) is some(number) {
+    fail NoSuchPair { number, pair_count: records.size }
+  }
+
+  codec.parse(model).decode(numbers.map(number => records[number - 1]))
 }

@@ -47,8 +47,8 @@ test "a pair decodes when every other pair's bytes are gone" {
   whole = archive.parse(packed)
   for at, pair in pairs {
     alone = Archive { ..whole, records: [whole.records[at]] }.bytes()
-    expect get(alone, [1]) == [pair]
-    expect get(packed, [at + 1]) == [pair]
+    expect get(alone, [1]) == samples.file_of([pair])
+    expect get(packed, [at + 1]) == samples.file_of([pair])
   }
 }
 
@@ -111,5 +111,11 @@ test "a pair is the same after any other, and on either side of a batch's end" {
   pairs = samples.pairs(300)
   packed = pack(samples.file_of(pairs)).by_plan(each(Plan.all)).bytes
   numbers = List.filled_by(600, at => 1 + at * at % 293) + [300, 300, 1]
-  expect get(packed, numbers) == numbers.map(number => pairs[number - 1])
+  expect get(packed, numbers) == samples.file_of(numbers.map(number => pairs[number - 1]))
+}
+
+test "the check refuses a file that has the right bytes in the wrong pairs" {
+  merged = pack_every_way(Corpus { pairs: [samples.pair("a", "b\nc\td")], ends_with_newline: true })
+  expect unpack(merged.best().bytes) == "a\tb\nc\td\n".bytes
+  expect not unpacks_to(merged.best().bytes, "a\tb\nc\td\n")
 }
