@@ -41,12 +41,23 @@ pub fn parse(bytes: [u8]) -> Codec {
 data Predictors { first: Predictor = Predictor(), second: Predictor = Predictor() }
 
 pub fn Codec.encode(self, pairs: [Pair]) -> List<List<u8>> {
-  parallel
-    .map(pairs.chunks(batch_size).list(), batch => {
-      var predictors = Predictors {}
-      batch.map(pair => @encode_one(pair, edit predictors))
-    })
-    .flatten()
+  claim result.size == pairs.size
+
+  batches = pairs.chunks(batch_size).list()
+  encoded = parallel.map(batches, batch => @encode_batch(batch))
+  prove every count in 0..=batches.size {
+    encoded[..count].flat_map(records => records).size
+      == batches[..count].flat_map(batch => batch).size
+  }
+
+  encoded.flatten()
+}
+
+fn Codec.encode_batch(self, pairs: [Pair]) -> List<List<u8>> {
+  claim result.size == pairs.size
+
+  var predictors = Predictors {}
+  pairs.map(pair => @encode_one(pair, edit predictors))
 }
 
 pub fn Codec.decode(self, records: [[u8]]) -> List<Pair> {

@@ -50,6 +50,15 @@ fn pack_to(out: Path?, input: [u8]) {
   claim before write(_, bytes) { packer.unpacks_to(bytes, input) }
   claim before write(_, bytes) { packer.holds(bytes, input) }
 
+  // The report is about this input, and the file that was written is the smallest of those in it.
+  claim before report.text(packings, input_size) {
+    packings.is_truthful()
+      and packings.pair_count == corpus.lines_of(input).size
+      and input_size == input.size
+      and last write(_, bytes) returned _
+      and bytes == packings.best().bytes
+  }
+
   packings = packer.pack(input)
   write(out, packings.best().bytes)
   io.print_error(report.text(packings, input.size))

@@ -2,6 +2,7 @@
 import server/scenarios {
   CommandResult, check_all_or_nothing, read_file, read_file_bytes, run_command, write_file,
 }
+import ./archive
 import ./samples
 
 const menu = "Tea\tشَايٌ\nSeat 12A\t\u{200f}المقعد 12A\nTea, 5 AED\tشاي، ٥ دراهم\n"
@@ -66,5 +67,17 @@ test "the reported total is the size of the file, and the saving is over a third
     expect lines.count(line => line.ends_with(" {size}  written")) == 1
     expect lines[5].starts_with("Saving over separate coding: {separate - size} bytes")
     expect 3 * size < 2 * separate
+  })
+}
+
+test "the reported model is the one in the file, and the rest is the pairs" with scenarios {
+  with_tool(() => {
+    write_file("cabin", samples.file_of(samples.pairs(100)))
+    printed = run_command("pack cabin -o packed").stderr.replace(",", "")
+    packed = read_file_bytes("packed") else []
+    model_size = archive.parse(packed).model.size
+    written = printed.lines().filter(line => line.ends_with("written"))
+    expect written.flat_map(line => line.words().filter_map(word => word.to_int()))
+      == [model_size, packed.size - model_size, packed.size]
   })
 }

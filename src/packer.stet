@@ -13,12 +13,27 @@ pub data FailedCheck {}
 // A whole packed file, and how much of it is the model.
 pub data Packing { plan: Plan, bytes: List<u8>, model_size: Size }
 
+// Whether `model_size` and this count of pairs are what a reader of the file finds.
+pub spec fn Packing.has_true_sizes(self, pair_count: Int) -> Bool {
+  if archive.parse(@bytes) returns sections {
+    sections.model.size == @model_size and sections.records.size == pair_count
+  }
+}
+
 // The same pairs, packed by every plan.
 pub data Packings {
   pair_count: Size,
   separate: Packing,
   english_first: Packing,
   arabic_first: Packing,
+}
+
+pub spec fn Packings.is_truthful(self) -> Bool {
+  (@separate.plan, @english_first.plan, @arabic_first.plan)
+      == (:separate, :english_first, :arabic_first)
+    and @separate.has_true_sizes(@pair_count)
+    and @english_first.has_true_sizes(@pair_count)
+    and @arabic_first.has_true_sizes(@pair_count)
 }
 
 // The one to write. On a tie it's the earliest of the three.
@@ -36,6 +51,9 @@ pub fn Packings.best(self) -> read Packing {
 pub fn pack(input: [u8]) -> Packings {
   claim if succeeds { unpacks_to(result.best().bytes, input) }
   claim if succeeds { holds(result.best().bytes, input) }
+  claim if succeeds {
+    result.is_truthful() and result.pair_count == lines_of(input).size
+  }
 
   packings = pack_every_way(corpus.parse(input))
   if not unpacks_to(packings.best().bytes, input) { fail FailedCheck {} }
@@ -63,6 +81,8 @@ spec fn holds_pairs(packed: [u8], plain: Corpus) -> Bool {
 }
 
 fn pack_every_way(plain: Corpus) -> Packings {
+  claim result.is_truthful() and result.pair_count == plain.pairs.size
+
   english = plain.pairs.map(pair => pair.english[..])
   arabic = plain.pairs.map(pair => pair.arabic[..])
   ((english_alone, arabic_from_english), (arabic_alone, english_from_arabic)) =
@@ -89,6 +109,8 @@ fn pack_every_way(plain: Corpus) -> Packings {
 }
 
 fn pack_with(coder: Codec, plain: Corpus) -> Packing {
+  claim result.plan == coder.plan and result.has_true_sizes(plain.pairs.size)
+
   model = coder.bytes()
   records = coder.encode(plain.pairs)
   packed = Archive {

@@ -1,6 +1,7 @@
 import crc
 import ./range
 import ./samples
+import ./source { Source }
 
 const saved_plain: [u8] = embed "../test/saved/cabin.tsv"
 const saved_packed: [u8] = embed "../test/saved/cabin.ppk"
@@ -75,6 +76,18 @@ test "swapping the columns swaps the language that comes first" {
   expect Set.of([packings.best().plan, mirrored.best().plan])
     == Set.of([Plan.english_first, Plan.arabic_first])
   expect packings.english_first.model_size == mirrored.arabic_first.model_size
+}
+
+test "each plan's file says which it is, and its records start with that language" {
+  pairs = samples.pairs(20)
+  plan = each(Plan.all)
+  sections = archive.parse(pack(samples.file_of(pairs)).by_plan(plan).bytes)
+  coder = codec.parse(sections.model)
+  expect coder.plan == plan
+  for at, record in sections.records {
+    first = coder.first.text_afresh(range.Decoder(record), Source.empty(coder.first.vocabulary))
+    expect first?.0 == if plan == :arabic_first { pairs[at].arabic } else { pairs[at].english }
+  }
 }
 
 test "texts that have nothing to do with each other are coded separately" {

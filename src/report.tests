@@ -1,3 +1,5 @@
+import ./codec { Plan }
+
 test "the report has each plan's sizes, and the saving of the one that's written" {
   packings = Packings {
     pair_count: 1200,
@@ -14,4 +16,40 @@ test "the report has each plan's sizes, and the saving of the one that's written
     Arabic first          700         300       1,000  written
     Saving over separate coding: 2,000 bytes (66.6%)
     """
+}
+
+fn numbers_in(line: Str) -> List<Int> {
+  line.replace(",", "").words().filter_map(word => word.to_int())
+}
+
+data Sizes { model: u16, pairs: u16 } where pairs > 0
+
+test "each number in the report is the one that it's given as" (sizes: [Sizes; 3], count: u32) {
+  totals = sizes.map(size => Int(size.model) + size.pairs)
+  rows = Plan.all.map(plan => Packing {
+    plan,
+    bytes: List.filled(totals[Int(plan)], 0),
+    model_size: sizes[Int(plan)].model,
+  })
+
+  packings = Packings {
+    pair_count: count,
+    separate: rows[0],
+    english_first: rows[1],
+    arabic_first: rows[2],
+  }
+
+  report = text(packings, 45_000)
+  lines = report.lines()
+  smallest = min(totals[0], min(totals[1], totals[2]))
+  expect numbers_in(lines[0]) == [Int(count), 45_000]
+  for at, size in sizes {
+    expect numbers_in(lines[2 + at]) == [Int(size.model), Int(size.pairs), totals[at]]
+    expect lines[2 + at].ends_with("written") == (totals.find(smallest) == at)
+  }
+
+  saved = totals[0] - smallest
+  expect numbers_in(lines[5]) == [saved]
+  tenths = lines[5].cut('(').1?.trim_suffix("%)").replace(".", "").to_int() else -1
+  expect tenths * totals[0] <= 1000 * saved < (tenths + 1) * totals[0]
 }
