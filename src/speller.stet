@@ -3,9 +3,12 @@
 // A letter is a byte, or one of the 256 two-byte characters of the Arabic block. It's coded as a
 // flag that says that the word goes on, and then nine bits. Each bit's chance is estimated with no
 // context, and then refined by the last one, two, three and four letters.
-import ./range { Chance, Decoder, Encoder, certain }
+part proofs/speller
+
+import ./range { Chance, Decoder, Encoder, Script, Step, certain }
 
 pub type Letter = Int where 0 <= it < 1 << letter_bits
+type Place = Int where 0 <= it < letter_bits
 
 const letter_bits = 9
 const orders = 5
@@ -35,38 +38,106 @@ pub fn Speller.of(words: [List<u8>]) -> Speller {
 
 // Learns from the letters at `from` and after, and from where the word ends.
 pub fn Speller.learn(edit self, word: [Letter], from: Int) {
-  each_bit(word, from, (contexts, node, bit) => @count(contexts, node, bit))
+  for at in from..word.size {
+    contexts = contexts_after(word[..at])
+    @count(contexts, 0, true)
+    for place in reverse 0..letter_bits {
+      @count(contexts, node_of(word[at], place), bit_of(word[at], place))
+    }
+  }
+
+  @count(contexts_after(word), 0, false)
 }
 
 // Writes the letters at `from` and after. The reader has to know the earlier ones.
 pub fn Speller.put(self, edit encoder: Encoder, word: [Letter], from: Int) {
-  each_bit(word, from, (contexts, node, bit) => encoder.put_bit(@chance(contexts, node), bit))
+  require 0 <= from <= word.size
+  claim encoder.steps == old encoder.steps + @steps_from(word, from)
+
+  for at in from..word.size {
+    invariant encoder.steps + @steps_from(word, at) == old encoder.steps + @steps_from(word, from)
+
+    contexts = contexts_after(word[..at])
+    encoder.put_bit(@chance(contexts, 0), true)
+    @put_letter(edit encoder, contexts, word[at])
+  }
+
+  encoder.put_bit(@chance(contexts_after(word), 0), false)
 }
 
 // Reads the rest of a word, whose first letters may be there already.
 pub fn Speller.get(self, edit decoder: Decoder, edit word: List<Letter>) {
-  loop {
-    contexts = contexts_after(word)
-    if not decoder.bit(@chance(contexts, 0)) { return }
-    var node = 1
-    for _ in 0..letter_bits { node = 2 * node + Int(decoder.bit(@chance(contexts, node))) }
-    word.push(node - (1 << letter_bits))
-  }
-}
-
-// Node 0 is the flag. Any other node is a 1 followed by the letter's bits so far.
-inline fn each_bit(word: [Letter], from: Int, visit: fn(Contexts, Int, Bool)) {
-  for at in from..word.size {
-    contexts = contexts_after(word[..at])
-    visit(contexts, 0, true)
-    path = (1 << letter_bits) + word[at]
-    for place in reverse 0..letter_bits {
-      visit(contexts, path >> (place + 1), (path >> place) & 1 == 1)
+  claim every script: Script {
+    every whole: List<Letter> {
+      if @reads((old decoder).ahead(script), old word, whole) {
+        succeeds
+          and word == whole
+          and (old decoder).ahead(script)
+            == @steps_from(whole, old word.size) + decoder.ahead(script)
+      }
     }
   }
 
-  visit(contexts_after(word), 0, false)
+  loop {
+    invariant every script: Script {
+      every whole: List<Letter> {
+        if @reads((old decoder).ahead(script), old word, whole) {
+          @reads(decoder.ahead(script), word, whole)
+            and decoder.ahead(script)[@steps_from(whole, word.size).size..]
+              == (old decoder).ahead(script)[@steps_from(whole, old word.size).size..]
+        }
+      }
+    }
+
+    contexts = contexts_after(word)
+    if not decoder.bit(@chance(contexts, 0)) { return }
+    word.push(@get_letter(edit decoder, contexts))
+  }
 }
+
+fn Speller.put_letter(self, edit encoder: Encoder, contexts: Contexts, letter: Letter) {
+  claim encoder.steps == old encoder.steps + @letter_steps(contexts, letter)
+
+  for place in reverse 0..letter_bits {
+    invariant encoder.steps
+      == old encoder.steps + @letter_steps(contexts, letter)[..letter_bits - place]
+
+    encoder.put_bit(@chance(contexts, node_of(letter, place)), bit_of(letter, place))
+  }
+}
+
+fn Speller.get_letter(self, edit decoder: Decoder, contexts: Contexts) -> Letter {
+  claim every script: Script {
+    every letter: Letter {
+      if @letter_steps(contexts, letter).is_prefix_of((old decoder).ahead(script)) {
+        succeeds
+          and result == letter
+          and decoder.ahead(script) == (old decoder).ahead(script)[letter_bits..]
+      }
+    }
+  }
+
+  var node = 1
+  for done in 0..letter_bits {
+    invariant every script: Script {
+      every letter: Letter {
+        if @letter_steps(contexts, letter).is_prefix_of((old decoder).ahead(script)) {
+          node == ((1 << letter_bits) + letter) >> (letter_bits - done)
+            and decoder.ahead(script) == (old decoder).ahead(script)[done..]
+        }
+      }
+    }
+
+    node = 2 * node + Int(decoder.bit(@chance(contexts, node)))
+  }
+
+  node - (1 << letter_bits)
+}
+
+// Node 0 is the flag. Any other node is a 1 followed by the letter's bits above this place.
+fn node_of(letter: Letter, place: Place) -> Int { ((1 << letter_bits) + letter) >> (place + 1) }
+
+fn bit_of(letter: Letter, place: Place) -> Bool { (Int(letter) >> place) & 1 == 1 }
 
 fn Speller.chance(self, contexts: Contexts, node: Int) -> Chance {
   var chance = (certain - 2) / 2
