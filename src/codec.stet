@@ -4,7 +4,7 @@ import ./corpus { Pair }
 import ./model { Model }
 import ./numbers { Series }
 import ./predictor { Predictor }
-import ./range { Damaged, Decoder, Encoder }
+import ./range { Damaged, Decoder, Encoder, Script, spells }
 import ./source { Source }
 
 // Pairs are shared out among the cores in batches of this size.
@@ -38,7 +38,7 @@ pub fn parse(bytes: [u8]) -> Codec {
 }
 
 // Scratch space for each language, which the pairs of a batch share.
-data Predictors { first: Predictor = Predictor(), second: Predictor = Predictor() }
+pub data Predictors { first: Predictor = Predictor(), second: Predictor = Predictor() }
 
 pub fn Codec.encode(self, pairs: [Pair]) -> List<List<u8>> {
   claim result.size == pairs.size
@@ -100,9 +100,24 @@ fn Codec.decode_batch(self, records: [[u8]]) -> List<Pair> {
   records.map(record => @decode_one(record, edit predictors))
 }
 
+// Any pair comes back from its record, with any model, and whatever was coded before it. So no word
+// is lost for being unknown.
+pub fn Codec.reads_back(
+  self,
+  pair: Pair,
+  edit writer: Predictors,
+  edit reader: Predictors,
+) -> Bool {
+  claim succeeds and result
+
+  record = @encode_one(pair, edit writer)
+  @decode_one(record, edit reader) == pair
+}
+
 fn Codec.encode_one(self, pair: Pair, edit predictors: Predictors) -> List<u8> {
-  first = if @plan == :arabic_first { pair.arabic[..] } else { pair.english[..] }
-  second = if @plan == :arabic_first { pair.english[..] } else { pair.arabic[..] }
+  claim @is_record(result, pair)
+
+  (first, second) = @in_order(pair)
   var encoder = Encoder()
   @first.put_text(edit encoder, edit predictors.first, Source.empty(@first.vocabulary), first)
   @second.put_text(edit encoder, edit predictors.second, @source_of(first), second)
@@ -111,8 +126,15 @@ fn Codec.encode_one(self, pair: Pair, edit predictors: Predictors) -> List<u8> {
 
 fn Codec.decode_one(self, record: [u8], edit predictors: Predictors) -> Pair {
   claim if succeeds { @decode_alone(record) == result } else { @decode_alone(record) is none }
+  claim every pair: Pair {
+    if @is_record(record, pair) { succeeds and result == pair }
+  }
 
   var decoder = Decoder(record)
+  prove every pair: Pair {
+    if @is_record(record, pair) { decoder.ahead(@script_of(pair)) == @script_of(pair).steps }
+  }
+
   first = @first.get_text(edit decoder, Source.empty(@first.vocabulary), edit predictors.first)
   second = @second.get_text(edit decoder, @source_of(first), edit predictors.second)
   @pair_of(first, second)
@@ -123,6 +145,14 @@ pub fn Codec.decode_alone(self, record: [u8]) -> Pair? {
   (first, decoder) = try @first.text_afresh(Decoder(record), Source.empty(@first.vocabulary))
   (second, _) = try @second.text_afresh(decoder, @source_of(first))
   @pair_of(first, second)
+}
+
+fn Codec.in_order(self, pair: Pair) -> ([u8], [u8]) {
+  if @plan == :arabic_first {
+    (pair.arabic[..], pair.english[..])
+  } else {
+    (pair.english[..], pair.arabic[..])
+  }
 }
 
 fn Codec.pair_of(self, take first: List<u8>, take second: List<u8>) -> Pair {
@@ -137,3 +167,24 @@ fn Codec.source_of(self, first_text: [u8]) -> Source {
   if @plan == :separate { return Source.empty(@second.vocabulary) }
   Source.of(first_text, @first.vocabulary, @second.vocabulary)
 }
+
+// Whether the bytes are a stream of the pair's first text, and then its second.
+spec fn Codec.is_record(self, record: [u8], pair: Pair) -> Bool {
+  (first, second) = @in_order(pair)
+  @first.can_code(Source.empty(@first.vocabulary), first)
+    and @known_source(first) is some(source)
+    and @second.can_code(source, second)
+    and spells(record, @script_of(pair).steps)
+}
+
+spec fn Codec.script_of(self, pair: Pair) -> Script {
+  (first, second) = @in_order(pair)
+  source = @known_source(first) else return Script { steps: [] }
+  Script {
+    steps: @first.text_steps(Source.empty(@first.vocabulary), first)
+      + @second.text_steps(source, second),
+  }
+}
+
+// To a proof, this is none if the call panics.
+fn Codec.known_source(self, first_text: [u8]) -> Source? { @source_of(first_text) }

@@ -1,6 +1,6 @@
 // Codes a symbol by how common it is, whatever comes before it.
 import ./numbers { Series }
-import ./range { Damaged, Decoder, Encoder, is_rising, max_total }
+import ./range { Damaged, Decoder, Encoder, Script, Step, choice_step, is_rising, max_total }
 
 // A count is kept only to the nearest power of two, which is its level. Level 0 is for a count of
 // 0, and still has some weight, so every symbol can be coded.
@@ -30,10 +30,26 @@ fn weight_of(level: Int) -> Int {
 }
 
 pub fn Frequencies.put_symbol(self, edit encoder: Encoder, symbol: Int) {
+  claim encoder.steps == old encoder.steps + [@step_for(symbol)]
+
   encoder.put_choice(@ends, symbol)
 }
 
-pub fn Frequencies.get_symbol(self, edit decoder: Decoder) -> Int { decoder.choice(@ends) }
+pub fn Frequencies.get_symbol(self, edit decoder: Decoder) -> Int {
+  claim every script: Script {
+    every symbol in 0..@symbol_count() {
+      if (old decoder).ahead(script).first() == @step_for(symbol) {
+        succeeds and result == symbol and decoder.ahead(script) == (old decoder).ahead(script)[1..]
+      }
+    }
+  }
+
+  decoder.choice(@ends)
+}
+
+pub fn Frequencies.symbol_count(self) -> Int { @ends.size }
+
+pub spec fn Frequencies.step_for(self, symbol: Int) -> Step { choice_step(@ends, symbol) }
 
 pub fn Frequencies.put(self, edit encoder: Encoder) {
   var series = Series()

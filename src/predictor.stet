@@ -84,6 +84,8 @@ pub spec fn Predictor.is_new_for(self, source: Source) -> Bool {
 
 // Fills `guesses` and `ends` for the next token.
 pub fn Predictor.predict(edit self, weights: Weights, source: Source) {
+  claim @ends.size == @guesses.size > fallback
+
   pending = @count_pending(weights, source)
   outlook = 4 * @upcoming(weights, source) + min(pending, 3)
   ending_features: Features = [
@@ -105,7 +107,21 @@ pub fn Predictor.predict(edit self, weights: Weights, source: Source) {
 
 // Returns the guess that codes a symbol. A copy that's out of reach has to be spelled.
 pub fn Predictor.guess_for(self, source: Source, symbol: Int) -> Int {
+  claim if @guesses.size > fallback and symbol >= 0 { @is_guess_for(source, result, symbol) }
+
   @place_of(symbol) else (if source.is_copy(symbol) { spelling } else { fallback })
+}
+
+// Whether a reader who is told this guess can go on to find the symbol.
+pub spec fn Predictor.is_guess_for(self, source: Source, guess: Int, symbol: Int) -> Bool {
+  0 <= guess < @guesses.size
+    and if guess == fallback {
+      symbol > unknown and not source.is_copy(symbol)
+    } else if guess == spelling {
+      @guesses[guess].symbol == unknown and (symbol == unknown or source.is_copy(symbol))
+    } else {
+      @guesses[guess].symbol == symbol and symbol != unknown
+    }
 }
 
 // Moves past a token, given the guess that coded it.
@@ -262,11 +278,13 @@ fn Predictor.offer(edit self, weights: Weights, source: Source, take guess: Gues
 }
 
 fn Predictor.total_odds(edit self) {
+  claim @ends.size == @guesses.size
+
   var best = @guesses[0].score, total = 0
   for guess in @guesses { best = max(best, guess.score) }
   @ends.clear()
-  for guess in @guesses {
-    invariant is_rising(@ends) and total == (@ends.last() else 0)
+  for at, guess in @guesses {
+    invariant @ends.size == at and is_rising(@ends) and total == (@ends.last() else 0)
 
     total += odds_at(best - guess.score)
     @ends.push(total)

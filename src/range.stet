@@ -30,8 +30,7 @@ pub spec type Step = bit(chance: Int, is_set: Bool) | option(start: Int, end: In
 pub spec data Script { steps: List<Step> }
 
 pub spec fn choice_step(ends: [Int], index: Int) -> Step {
-  require 0 <= index < ends.size
-
+  if not 0 <= index < ends.size { return :option(0, 0, 0) }
   :option(if index == 0 { 0 } else { ends[index - 1] }, ends[index], ends[ends.size - 1])
 }
 

@@ -15,13 +15,18 @@ pub data SourceWord {
 // A copy that isn't in the target's vocabulary gets a symbol for this pair only, from `first_copy`
 // up.
 pub type Source { pub readonly words: List<SourceWord>, copies: Set<List<u8>>, first_copy: Int }
+  claim @first_copy > unknown
 
 // What the first language is coded from.
 pub fn Source.empty(target: Vocabulary) -> Source {
+  claim result.is_for(target)
+
   Source { words: [], copies: Set(), first_copy: target.symbol_count() }
 }
 
 pub fn Source.of(text: [u8], own: Vocabulary, target: Vocabulary) -> Source {
+  claim result.is_for(target)
+
   var source = Source.empty(target)
   for token in tokens.split(text) {
     shape = shape_of(token)
@@ -33,6 +38,8 @@ pub fn Source.of(text: [u8], own: Vocabulary, target: Vocabulary) -> Source {
 
   source
 }
+
+pub spec fn Source.is_for(self, target: Vocabulary) -> Bool { @first_copy == target.symbol_count() }
 
 // How many target symbols there are in this pair.
 pub fn Source.symbol_count(self) -> Int { @first_copy + @copies.size }

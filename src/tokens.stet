@@ -35,38 +35,51 @@ pub fn split(text: [u8]) -> List<[u8]> {
 pub spec fn joined(tokens: [[u8]]) -> [u8] {
   last = tokens.last() else return []
   before = tokens[..tokens.size - 1]
-  joined(before)
-    + (if ends_with_word(before) and kind_of(last) != :gap { [' '] } else { [] })
-    + last
+  joined(before) + (if ends_with_word(before) and is_word(last) { [' '] } else { [] }) + last
 }
 
-spec fn ends_with_word(tokens: [[u8]]) -> Bool {
-  tokens.last() is some(last) and kind_of(last) != :gap
-}
+spec fn ends_with_word(tokens: [[u8]]) -> Bool { tokens.last() is some(last) and is_word(last) }
+
+spec fn is_word(token: [u8]) -> Bool { token.size <= Size.max_items() and kind_of(token) != :gap }
 
 // Joining undoes splitting, for any bytes.
 pub proof fn reads_back(text: [u8]) { claim join(split(text)) == text }
 
-pub type Joiner { text: List<u8>, follows_word: Bool }
+pub type Joiner {
+  text: List<u8>,
+  follows_word: Bool,
+  pub readonly tokens: ProofOnly<List<List<u8>>>,
+}
+  claim @text == joined(@tokens) and @follows_word == ends_with_word(@tokens)
 
-pub fn Joiner.new() -> Joiner { Joiner { text: [], follows_word: false } }
+pub fn Joiner.new() -> Joiner {
+  claim result.tokens == []
 
-pub fn Joiner.add(edit self, token: [u8]) {
-  is_word = kind_of(token) != :gap
-  if @follows_word and is_word { @text.push(' ') }
-  @text.extend(token)
-  @follows_word = is_word
+  Joiner { text: [], follows_word: false, tokens: proof_only([]) }
 }
 
-pub fn Joiner.finish(take self) -> List<u8> { @text }
+pub fn Joiner.add(edit self, token: [u8]) {
+  claim @tokens == old @tokens + [token]
+
+  @tokens = proof_only(@tokens + [token])
+  adds_word = kind_of(token) != :gap
+  if @follows_word and adds_word { @text.push(' ') }
+  @text.extend(token)
+  @follows_word = adds_word
+}
+
+pub fn Joiner.finish(take self) -> List<u8> {
+  claim result == joined(old @tokens)
+
+  @text
+}
 
 fn join(tokens: [[u8]]) -> List<u8> {
   claim result == joined(tokens)
 
   var joiner = Joiner()
   for at, token in tokens {
-    invariant joiner.text == joined(tokens[..at])
-    invariant joiner.follows_word == ends_with_word(tokens[..at])
+    invariant joiner.tokens == tokens[..at]
 
     joiner.add(token)
   }

@@ -10,12 +10,12 @@ pub const first_word = 2
 
 // The speller learns from the words themselves, so it takes no room in the file.
 pub type Vocabulary { symbols: Map<List<u8>, Int>, pub readonly speller: Speller }
+  claim every at, entry in @symbols.entry_list() { entry.value == first_word + at }
 
-// The words have to be different from each other.
 pub fn Vocabulary.of(take words: List<List<u8>>) -> Vocabulary {
   words.sort()
   var symbols = Map<List<u8>, Int>()
-  for at, word in words { symbols[word] = first_word + at }
+  for word in words { _ = symbols.get_or_insert(word, first_word + symbols.size) }
   Vocabulary { symbols, speller: Speller.of(words) }
 }
 
