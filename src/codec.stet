@@ -1,4 +1,6 @@
 // The two languages' models together, which turn each pair into a record of its own and back.
+part proofs/codec
+
 import parallel
 import ./corpus { Pair }
 import ./model { Model }
@@ -38,80 +40,49 @@ pub fn parse(bytes: [u8]) -> Codec {
 }
 
 // Scratch space for each language, which the pairs of a batch share.
-pub data Predictors { first: Predictor = Predictor(), second: Predictor = Predictor() }
+data Predictors { first: Predictor = Predictor(), second: Predictor = Predictor() }
+
+// Any pairs come back from their records, with any model. So no word is lost for being unknown.
+pub fn Codec.reads_back(self, pairs: [Pair]) -> Bool {
+  claim succeeds and result
+
+  records = @encode(pairs)
+  @decode(records.map(record => record[..])) == pairs
+}
 
 pub fn Codec.encode(self, pairs: [Pair]) -> List<List<u8>> {
-  claim result.size == pairs.size
+  claim @are_records(result, pairs)
 
   batches = pairs.chunks(batch_size).list()
   encoded = parallel.map(batches, batch => @encode_batch(batch))
-  prove every count in 0..=batches.size {
-    encoded[..count].flat_map(records => records).size
-      == batches[..count].flat_map(batch => batch).size
-  }
-
+  proof encoded_batches_join(self, encoded, batches)
   encoded.flatten()
-}
-
-fn Codec.encode_batch(self, pairs: [Pair]) -> List<List<u8>> {
-  claim result.size == pairs.size
-
-  var predictors = Predictors {}
-  pairs.map(pair => @encode_one(pair, edit predictors))
 }
 
 pub fn Codec.decode(self, records: [[u8]]) -> List<Pair> {
   // Each pair is what its record gives by itself, whatever is decoded with it.
   claim if succeeds { @gives_alone(records, result) }
-  claim if fails {
-    any record in records { @decode_alone(record) is none }
-  }
+  claim if fails { records.any(record => @is_unreadable(record)) }
 
   batches = records.chunks(batch_size).list()
   decoded = parallel.map(batches, batch => @decode_batch(batch))
-  proof batches_join(self, batches, decoded)
+  proof decoded_batches_join(self, batches, decoded)
   decoded.flatten()
 }
 
-pub spec fn Codec.gives_alone(self, records: [[u8]], pairs: [Pair]) -> Bool {
-  records.size == pairs.size and every at, record in records { @decode_alone(record) == pairs[at] }
-}
+fn Codec.encode_batch(self, pairs: [Pair]) -> List<List<u8>> {
+  claim @are_records(result, pairs)
 
-proof fn batches_join(codec: Codec, batches: [[[u8]]], decoded: [List<Pair>]) {
-  require batches.size == decoded.size
-  require every at, batch in batches { codec.gives_alone(batch, decoded[at]) }
-  claim codec.gives_alone(batches.flat_map(batch => batch), decoded.flat_map(pairs => pairs))
-
-  if batches.size > 0 {
-    batches_join(codec, batches[1..], decoded[1..])
-    prove codec.gives_alone(batches[0], decoded[0])
-    prove batches.flat_map(batch => batch) == batches[0] + batches[1..].flat_map(batch => batch)
-    prove decoded.flat_map(pairs => pairs) == decoded[0] + decoded[1..].flat_map(pairs => pairs)
-  }
+  var predictors = Predictors {}
+  pairs.map(pair => @encode_one(pair, edit predictors))
 }
 
 fn Codec.decode_batch(self, records: [[u8]]) -> List<Pair> {
   claim if succeeds { @gives_alone(records, result) }
-  claim if fails {
-    any record in records { @decode_alone(record) is none }
-  }
+  claim if fails { records.any(record => @is_unreadable(record)) }
 
   var predictors = Predictors {}
   records.map(record => @decode_one(record, edit predictors))
-}
-
-// Any pair comes back from its record, with any model, and whatever was coded before it. So no word
-// is lost for being unknown.
-pub fn Codec.reads_back(
-  self,
-  pair: Pair,
-  edit writer: Predictors,
-  edit reader: Predictors,
-) -> Bool {
-  claim succeeds and result
-
-  record = @encode_one(pair, edit writer)
-  @decode_one(record, edit reader) == pair
 }
 
 fn Codec.encode_one(self, pair: Pair, edit predictors: Predictors) -> List<u8> {
@@ -125,10 +96,7 @@ fn Codec.encode_one(self, pair: Pair, edit predictors: Predictors) -> List<u8> {
 }
 
 fn Codec.decode_one(self, record: [u8], edit predictors: Predictors) -> Pair {
-  claim if succeeds { @decode_alone(record) == result } else { @decode_alone(record) is none }
-  claim every pair: Pair {
-    if @is_record(record, pair) { succeeds and result == pair }
-  }
+  claim if succeeds { @gives(record, result) } else { @is_unreadable(record) }
 
   var decoder = Decoder(record)
   prove every pair: Pair {
@@ -167,24 +135,3 @@ fn Codec.source_of(self, first_text: [u8]) -> Source {
   if @plan == :separate { return Source.empty(@second.vocabulary) }
   Source.of(first_text, @first.vocabulary, @second.vocabulary)
 }
-
-// Whether the bytes are a stream of the pair's first text, and then its second.
-spec fn Codec.is_record(self, record: [u8], pair: Pair) -> Bool {
-  (first, second) = @in_order(pair)
-  @first.can_code(Source.empty(@first.vocabulary), first)
-    and @known_source(first) is some(source)
-    and @second.can_code(source, second)
-    and spells(record, @script_of(pair).steps)
-}
-
-spec fn Codec.script_of(self, pair: Pair) -> Script {
-  (first, second) = @in_order(pair)
-  source = @known_source(first) else return Script { steps: [] }
-  Script {
-    steps: @first.text_steps(Source.empty(@first.vocabulary), first)
-      + @second.text_steps(source, second),
-  }
-}
-
-// To a proof, this is none if the call panics.
-fn Codec.known_source(self, first_text: [u8]) -> Source? { @source_of(first_text) }
