@@ -81,3 +81,17 @@ test "the reported model is the one in the file, and the rest is the pairs" with
       == [model_size, packed.size - model_size, packed.size]
   })
 }
+
+test "a changed byte anywhere makes both commands refuse, and print no text" with scenarios {
+  with_tool(() => {
+    expect run_command("pack menu -o packed").exit_code == 0
+    packed = read_file_bytes("packed") else []
+    for at in 4..packed.size {
+      var damaged = copy packed
+      damaged[at] ^= 0x10
+      write_file("damaged", damaged)
+      expect run_command("get damaged 1") == refusal(1, "the packed file is damaged")
+      expect run_command("unpack damaged") == refusal(1, "the packed file is damaged")
+    }
+  })
+}

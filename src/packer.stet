@@ -123,6 +123,9 @@ fn pack_with(coder: Codec, plain: Corpus) -> Packing {
 }
 
 pub fn unpack(packed: [u8]) -> List<u8> {
+  // Nothing comes from a file that `archive.parse` refuses as damaged.
+  claim if archive.parse(packed) fails _ { fails }
+
   claim every input: List<u8> {
     if holds(packed, input) { succeeds and result == input }
   }
@@ -142,6 +145,9 @@ fn contents_of(packed: [u8]) -> Corpus {
 
 // Decodes just the pairs with these numbers, which count from 1, and returns a line for each.
 pub fn get(packed: [u8], numbers: [Int]) -> List<u8> {
+  // Nothing comes from a file that `archive.parse` refuses as damaged.
+  claim if archive.parse(packed) fails _ { fails }
+
   // It gives the input's lines with those numbers, in any order and however few are asked for. It
   // refuses only a number that has no line.
   claim every input: List<u8> {
@@ -165,6 +171,7 @@ pub fn get(packed: [u8], numbers: [Int]) -> List<u8> {
 }
 
 fn pairs_numbered(packed: [u8], numbers: [Int]) -> List<Pair> {
+  claim if archive.parse(packed) fails _ { fails }
   claim every plain: Corpus {
     if holds_pairs(packed, plain) {
       if every number in numbers { 1 <= number <= plain.pairs.size } {

@@ -5,6 +5,7 @@ import ./source { Source }
 
 const saved_plain: [u8] = embed "../test/saved/cabin.tsv"
 const saved_packed: [u8] = embed "../test/saved/cabin.ppk"
+const saved_varied: [u8] = embed "../test/saved/varied.ppk"
 
 table Piece   | bytes: List<u8> {
   tea         | "tea".bytes
@@ -100,6 +101,14 @@ test "texts that have nothing to do with each other are coded separately" {
 // Any change to the tokens, the speller or the predictor changes the format. If this fails, files
 // that were packed earlier would be misread, so give the new format a new magic number.
 test "a file that was packed earlier still unpacks" { expect unpack(saved_packed) == saved_plain }
+
+// This one has Arabic first, a large vocabulary, a pair that's longer than the predictor's reach,
+// and the characters at each edge of `tokens.kind_of_code`.
+test "so does one that uses more of the format" {
+  expect codec.parse(archive.parse(saved_varied).model).plan == :arabic_first
+  plain = unpack(saved_varied)
+  expect (plain.size, crc.crc32(0, plain)) == (51_355, 0xe189_0985)
+}
 
 // The checksum stops accidents, so this makes it right again, to reach the code behind it.
 test "a forged file is refused or decoded, with no crash" (edits: List<(u16, u8)>) {

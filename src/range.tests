@@ -49,3 +49,9 @@ test "reading far past the end fails" {
 }
 
 expect Encoder().finish() == []
+
+test "a number that's beyond every option is refused" {
+  full = [u8(0xff); 7]
+  var decoder = Decoder(full)
+  expect decoder.choice([1, 2, 3]) fails Damaged {}
+}
