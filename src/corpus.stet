@@ -93,7 +93,6 @@ pub proof fn some_lines(input: [u8], all: Corpus, numbers: [Int], chosen: Corpus
   require every at, number in numbers { all.pairs.get(number - 1) == chosen.pairs[at] }
   claim chosen.file() == lines_numbered(input, numbers)
 
-  prove chosen.file() == chosen.pairs.flat_map(ended_line_of)
   prove every count in 0..=numbers.size {
     chosen.pairs[..count].flat_map(ended_line_of) == lines_numbered(input, numbers[..count])
   }

@@ -16,8 +16,6 @@ pub fn Frequencies.of(counts: [Int]) -> Frequencies {
 fn from_levels(take levels: List<Int>) -> Frequencies {
   var ends = List<Int>(), total = 0
   for level in levels {
-    invariant is_rising(ends) and total == (ends.last() else 0)
-
     total += weight_of(level)
     ends.push(total)
   }

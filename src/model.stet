@@ -90,8 +90,7 @@ fn Model.put_tokens(
   claim @can_code_from(old predictor, source, all)
 
   for at, token in all {
-    invariant @can_code_from(predictor, source, all[at..])
-      == @can_code_from(old predictor, source, all)
+    // What has been written and what's left to write always make up the whole text.
     invariant encoder.steps + @steps_from(predictor, source, all[at..])
       == old encoder.steps + @steps_from(old predictor, source, all)
 

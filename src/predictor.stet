@@ -163,11 +163,6 @@ fn Predictor.forget_guesses(edit self) {
   claim @guesses == [] and @ends == []
 
   for at, guess in @guesses {
-    invariant every symbol, place in @places {
-      place == 0
-        or (max(at, fallback + 1) <= place < @guesses.size and @guesses[place].symbol == symbol)
-    }
-
     if at > fallback { @places[guess.symbol] = 0 }
   }
 

@@ -129,7 +129,7 @@ fn carry(edit bytes: List<u8>) {
   claim bytes.size == old bytes.size and big_endian(bytes) == big_endian(old bytes) + 1
 
   for at in reverse 0..bytes.size {
-    invariant bytes.size == old bytes.size and bytes[..at] == (old bytes)[..at]
+    // The carry has got this far because every later byte was full.
     invariant every i in at..bytes.size { (old bytes)[i] == 255 and bytes[i] == 0 }
 
     bytes[at] = bytes[at] +% 1
@@ -228,7 +228,6 @@ fn Decoder.narrow(edit self, offset: Int, width: Int, step: ProofOnly<Step>) {
   @offset -= offset
   @width = width
   while @width < min_width {
-    invariant @width > 0
     invariant if is_right {
       interval_of(@steps) == widened(@interval()) and @bytes_read >= window_bytes
     }

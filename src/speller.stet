@@ -194,8 +194,6 @@ pub fn letters_of(token: [u8]) -> List<Letter> {
 
   var letters = List<Letter>(), at = 0
   while at < token.size {
-    invariant at <= token.size and letters.flat_map(letter_bytes) == token[..at]
-
     if token[at] is 0xd8..=0xdb and token.get(at + 1) is some(tail) and tail is 0x80..=0xbf {
       letters.push(256 + 64 * (Int(token[at]) - 0xd8) + (Int(tail) - 0x80))
       at += 2
@@ -212,9 +210,7 @@ pub fn bytes_of(letters: [Letter]) -> List<u8> {
   claim result == letters.flat_map(letter_bytes)
 
   var bytes = List<u8>()
-  for at, letter in letters {
-    invariant bytes == letters[..at].flat_map(letter_bytes)
-
+  for letter in letters {
     if letter < 256 {
       bytes.push(u8(letter))
     } else {

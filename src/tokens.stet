@@ -14,7 +14,6 @@ pub fn split(text: [u8]) -> List<[u8]> {
     // A space that was left out is put back only once the next word comes.
     spec owes_space = ends_with_word(tokens) and not follows_word
 
-    invariant 0 <= start <= text.size
     invariant joined(tokens) + (if owes_space { [' '] } else { [] }) == text[..start]
     invariant if follows_word { ends_with_word(tokens) }
     invariant if owes_space { start < text.size and char_at(text, start).0 != :gap }

@@ -51,7 +51,6 @@ proof fn encoded_batches_join(codec: Codec, encoded: [List<List<u8>>], batches: 
 
   if batches.size > 0 {
     encoded_batches_join(codec, encoded[1..], batches[1..])
-    prove codec.are_records(encoded[0], batches[0])
     prove batches.flat_map(batch => batch) == batches[0] + batches[1..].flat_map(batch => batch)
     prove encoded.flat_map(records => records)
       == encoded[0] + encoded[1..].flat_map(records => records)
@@ -65,7 +64,6 @@ proof fn decoded_batches_join(codec: Codec, batches: [[[u8]]], decoded: [List<Pa
 
   if batches.size > 0 {
     decoded_batches_join(codec, batches[1..], decoded[1..])
-    prove codec.gives_alone(batches[0], decoded[0])
     prove batches.flat_map(batch => batch) == batches[0] + batches[1..].flat_map(batch => batch)
     prove decoded.flat_map(pairs => pairs) == decoded[0] + decoded[1..].flat_map(pairs => pairs)
   }

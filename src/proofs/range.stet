@@ -154,7 +154,6 @@ proof fn next_step_fits(decoder: Decoder, script: Script) {
 
   if decoder.ahead(script).first() is some(step) {
     spells_its_start(decoder.input, script.steps, decoder.steps.size + 1)
-    prove script.steps[..decoder.steps.size + 1] == decoder.steps + [step]
     widening_adds_nothing(narrowed(interval_of(decoder.steps), step), decoder.input)
   }
 }
