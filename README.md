@@ -45,19 +45,43 @@ that isn't text comes back exactly, but grows: random bytes did by 29%.
 - The choices are range coded. The file's layout is at the top of src/archive.stet.
 
 ## What's proved and what's tested
-**Checked on every run:** `pack` unpacks its result and compares it with the input. It's proved that
-it writes nothing unless they're the same, byte for byte.
+The proofs are about calls that return. They don't rule out a crash, or running out of memory.
 
-**Proved,** for calls that return:
-- The file that's chosen is no larger than either of the other two, with the model counted.
-- A packed file is only accepted if its checksum is right.
+**Checked on every run:** `pack` decodes its result, and compares each pair with the input's. It's
+proved that it writes nothing unless they're the same.
+
+**Proved of any file that `pack` writes,** given that check:
+- `unpack` gives the input, byte for byte.
+- `get` gives the input's lines with the numbers asked for, in any order and however few, and
+  refuses only a number that has no line. Each record gives its pair from the model and its own
+  bytes, whatever was decoded before it.
+- It's no larger than either of the other two plans' files, with the model counted.
+- The report is made from the file that was written and those two, and its model sizes and count of
+  pairs are the ones that a reader finds in them. Working out and printing its rows is only tested.
+- If any one byte of it is changed, `get` and `unpack` refuse it. So they do any file whose
+  checksum is wrong, but wider damage has about one chance in four billion of leaving that right.
+
+**Proved of the round trip,** with no help from the check:
+- The input's lines come back from their pairs, and only a line with no tab is refused.
+- Any pairs come back from their records, with any model, so no word is lost for being unknown. That
+  covers the cut into tokens, spelling, copies, the guesses and the range coder.
+- The model's bytes and the records come back from the packed file, with its index.
 - No guess has odds of zero, whatever the model says.
 
-**Only tested:**
-- That the check always passes, so that packing succeeds: on generated texts with vowel marks,
-  direction marks and broken UTF-8, on words that the model has never seen, and on large inputs.
-- That each pair decodes without the others, and that `get` returns the ones asked for.
-- That the reported sizes are the real ones, and that translations, word order and copies save room.
-- That the predictor matches a plain version, and that a file packed earlier still unpacks.
-- That a flipped bit or a cut is refused, and that a forged file with a right checksum causes no
-  crash. Such a file can decode to other text, or to a great deal of it.
+The round trip's proof stops at the model: **that a model reads back from its own bytes is only
+tested,** on trained and on generated ones. A slip there would make the check fail, with exit code 3.
+
+**Also only tested:**
+- That packing doesn't crash: on generated texts with vowel marks, direction marks and broken UTF-8,
+  with extreme weights, and on large inputs.
+- How small the file is. test/long_tail.sh holds each plan's model and total to within 0.5%, on 500
+  to 30,000 made-up pairs with a long tail of rare words. No test has real text. Other tests show
+  that translations, word order and copies save room, and that entries which don't pay are dropped.
+- That each plan's file really has that language first.
+- That the command line reaches the right function and file, and that a file is replaced whole.
+- That the predictor matches a plain version, and that two files packed earlier still unpack.
+- That a cut is refused, and that a forged file with a right checksum causes no crash. Such a file
+  can decode to other text, or to a great deal of it.
+
+To read the claims, start with `pack_to` in src/main.stet, src/packer.stet, and each `reads_back`.
+The top of src/range.stet says how the coders' proofs fit together, and src/proofs/ has their terms.
