@@ -8,6 +8,8 @@
   and nothing predicted across them, in the same kind of file. So the reported saving is what
   translation earns, and not what we earn over some weaker compressor.
 - **Are the model and the pairs one file or two?** One, so that pairs can't meet the wrong model.
+- **Does "damaged" in rule 6 include a file that's changed on purpose?** We take it to mean
+  accidents. The checksum is a CRC-32, which anyone can make right again.
 
 ## Rules that must always hold
 1. I get both texts back byte for byte, with their vowel marks and direction marks.
