@@ -29,7 +29,8 @@
   rounded down.
 - One checksum covers the whole file, so damage anywhere makes `get` refuse every pair.
 - `get` ends each pair with a line feed, even the last one of a file that had none.
-- An output file is replaced whole or not at all, and can't be the file that's named as the input.
+- A file that's named by `-o` is replaced whole or not at all.
+- The output can't be the input's file, whether either is named or is a redirected stream.
 - Source words more than 24 tokens from where the translation has got to aren't used. A very long
   text that loses its place still comes back exactly, but saves little.
 - Names are copied only where they keep their spelling. One in the other alphabet is a word like any

@@ -78,7 +78,8 @@ tested,** on trained and on generated ones. A slip there would make the check fa
   to 30,000 made-up pairs with a long tail of rare words. No test has real text. Other tests show
   that translations, word order and copies save room, and that entries which don't pay are dropped.
 - That each plan's file really has that language first.
-- That the command line reaches the right function and file, and that a file is replaced whole.
+- That the command line reaches the right function and file, that a file is replaced whole, and that
+  the input is never overwritten.
 - That the predictor matches a plain version, and that two files packed earlier still unpack.
 - That a cut is refused, and that a forged file with a right checksum causes no crash. Such a file
   can decode to other text, or to a great deal of it.

@@ -65,11 +65,23 @@ fn pack_to(out: Path?, input: [u8]) {
 }
 
 fn read_input(input: cli.FileOrDash, out: Path?) -> List<u8> {
-  if input.path() is some(from) and out is some(to) and io.is_same_file(from, to) {
+  // One terminal or socket can be both, since writing to it doesn't change what was read.
+  if file_at(input.path(), "/dev/stdin") is some(from)
+      and from.kind == :file
+      and file_at(out, "/dev/stdout") is some(to)
+      and from.is_same_file(to) {
     fail OutputIsInput {}
   }
 
   io.reader_or_stdin(input.path()).read_all()
+}
+
+// What a path leads to, or if there's none, what the stream that's used in its place does.
+fn file_at(path: Path?, stream: Path) -> io.Stat? {
+  if path is some(named) { return io.stat(named) }
+
+  // A stream is open already, and works even on a system where it can't be looked up by name.
+  io.stat(stream) catch io.Error(_) { none }
 }
 
 // A file is replaced whole or not at all.
