@@ -49,6 +49,12 @@ fn pack_to(out: Path?, input: [u8]) {
   // Nothing is written that wouldn't give the input back.
   claim before write(_, bytes) { packer.unpacks_to(bytes, input) }
   claim before write(_, bytes) { packer.holds(bytes, input) }
+  claim never uses files except [write]
+  claim never uses Stdout except [write]
+
+  // It succeeds only if it has written to the output that was asked for, and made the report.
+  claim before write(to, _) { to == out }
+  claim if succeeds { write returned _ and report.text returned _ }
 
   // The report is about this input, and the file that was written is the smallest of those in it.
   claim before report.text(packings, input_size) {
