@@ -48,7 +48,7 @@ that isn't text comes back exactly, but grows: random bytes did by 29%.
 The proofs are about calls that return. They don't rule out a crash, or running out of memory.
 
 **Checked on every run:** `pack` decodes its result, and compares each pair with the input's. It's
-proved that it writes nothing unless they're the same.
+proved that it writes nothing unless they're the same, and then only to the output that it's given.
 
 **Proved of any file that `pack` writes,** given that check:
 - `unpack` gives the input, byte for byte.
@@ -56,8 +56,9 @@ proved that it writes nothing unless they're the same.
   refuses only a number that has no line. Each record gives its pair from the model and its own
   bytes, whatever was decoded before it.
 - It's no larger than either of the other two plans' files, with the model counted.
-- The report is made from the file that was written and those two, and its model sizes and count of
-  pairs are the ones that a reader finds in them. Working out and printing its rows is only tested.
+- The report is made from the file that was written and those two. Each of the three has a model of
+  the size given, and the input's pairs as that model codes them. Working out and printing the
+  report's rows is only tested.
 - If any one byte of it is changed, `get` and `unpack` refuse it. So they do any file whose
   checksum is wrong, but wider damage has about one chance in four billion of leaving that right.
 
@@ -70,6 +71,7 @@ proved that it writes nothing unless they're the same.
 
 The round trip's proof stops at the model: **that a model reads back from its own bytes is only
 tested,** on trained and on generated ones. A slip there would make the check fail, with exit code 3.
+The two files that aren't written aren't checked.
 
 **Also only tested:**
 - That packing doesn't crash: on generated texts with vowel marks, direction marks and broken UTF-8,

@@ -37,8 +37,7 @@ pub proof fn damage_is_refused(good: [u8], damaged: [u8], at: Int, byte: u8) {
 }
 
 pub fn Archive.bytes(self) -> List<u8> {
-  claim is_sealed(result)
-  claim is_layout(result[..result.size - 4], self, index_of(@records))
+  claim is_file_of(result, self)
 
   var output = copy magic.bytes
   output.push(u8(Int(@ends_with_newline)))
@@ -62,11 +61,7 @@ pub fn parse(input: [u8]) -> Archive fails NotAnArchive | Damaged {
   }
 
   claim every archive: Archive {
-    every index: List<u8> {
-      if is_sealed(input) and is_layout(input[..input.size - 4], archive, index) {
-        succeeds and result == archive
-      }
-    }
+    if is_file_of(input, archive) { succeeds and result == archive }
   }
 
   if not input.starts_with(magic) { fail NotAnArchive {} }

@@ -58,7 +58,7 @@ fn pack_to(out: Path?, input: [u8]) {
 
   // The report is about this input, and the file that was written is the smallest of those in it.
   claim before report.text(packings, input_size) {
-    packings.is_truthful()
+    packings.is_truthful(input)
       and packings.pair_count == corpus.lines_of(input).size
       and input_size == input.size
       and last write(_, bytes) returned _

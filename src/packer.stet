@@ -13,11 +13,21 @@ pub data FailedCheck {}
 // A whole packed file, and how much of it is the model.
 pub data Packing { plan: Plan, bytes: List<u8>, model_size: Size }
 
-// Whether `model_size` and this count of pairs are what a reader of the file finds.
-pub spec fn Packing.has_true_sizes(self, pair_count: Int) -> Bool {
-  if archive.parse(@bytes) returns sections {
-    sections.model.size == @model_size and sections.records.size == pair_count
+// Whether a reader of the file finds a model of this plan and size, and these pairs' records as
+// that model writes them.
+spec fn Packing.is_of(self, plain: Corpus) -> Bool {
+  any coder: Codec {
+    any sections: Archive { @is_made_from(coder, sections, plain) }
   }
+}
+
+spec fn Packing.is_made_from(self, coder: Codec, sections: Archive, plain: Corpus) -> Bool {
+  archive.is_file_of(@bytes, sections)
+    and coder.plan == @plan
+    and sections.model == coder.bytes()
+    and sections.model.size == @model_size
+    and coder.are_records(sections.records, plain.pairs)
+    and sections.ends_with_newline == plain.ends_with_newline
 }
 
 // The same pairs, packed by every plan.
@@ -28,12 +38,17 @@ pub data Packings {
   arabic_first: Packing,
 }
 
-pub spec fn Packings.is_truthful(self) -> Bool {
+pub spec fn Packings.is_truthful(self, input: [u8]) -> Bool {
+  corpus.parse(input) returns plain and @are_of(plain)
+}
+
+spec fn Packings.are_of(self, plain: Corpus) -> Bool {
   (@separate.plan, @english_first.plan, @arabic_first.plan)
       == (:separate, :english_first, :arabic_first)
-    and @separate.has_true_sizes(@pair_count)
-    and @english_first.has_true_sizes(@pair_count)
-    and @arabic_first.has_true_sizes(@pair_count)
+    and @pair_count == plain.pairs.size
+    and @separate.is_of(plain)
+    and @english_first.is_of(plain)
+    and @arabic_first.is_of(plain)
 }
 
 // The one to write. On a tie it's the earliest of the three.
@@ -52,7 +67,7 @@ pub fn pack(input: [u8]) -> Packings {
   claim if succeeds { unpacks_to(result.best().bytes, input) }
   claim if succeeds { holds(result.best().bytes, input) }
   claim if succeeds {
-    result.is_truthful() and result.pair_count == lines_of(input).size
+    result.is_truthful(input) and result.pair_count == lines_of(input).size
   }
 
   packings = pack_every_way(corpus.parse(input))
@@ -81,7 +96,7 @@ spec fn holds_pairs(packed: [u8], plain: Corpus) -> Bool {
 }
 
 fn pack_every_way(plain: Corpus) -> Packings {
-  claim result.is_truthful() and result.pair_count == plain.pairs.size
+  claim result.are_of(plain)
 
   english = plain.pairs.map(pair => pair.english[..])
   arabic = plain.pairs.map(pair => pair.arabic[..])
@@ -109,7 +124,7 @@ fn pack_every_way(plain: Corpus) -> Packings {
 }
 
 fn pack_with(coder: Codec, plain: Corpus) -> Packing {
-  claim result.plan == coder.plan and result.has_true_sizes(plain.pairs.size)
+  claim result.plan == coder.plan and result.is_of(plain)
 
   model = coder.bytes()
   records = coder.encode(plain.pairs)
@@ -119,7 +134,9 @@ fn pack_with(coder: Codec, plain: Corpus) -> Packing {
     records: records.map(record => record[..]),
   }
 
-  Packing { plan: coder.plan, bytes: packed.bytes(), model_size: model.size }
+  packing = Packing { plan: coder.plan, bytes: packed.bytes(), model_size: model.size }
+  prove packing.is_made_from(coder, packed, plain)
+  packing
 }
 
 pub fn unpack(packed: [u8]) -> List<u8> {
