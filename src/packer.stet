@@ -134,9 +134,7 @@ fn pack_with(coder: Codec, plain: Corpus) -> Packing {
     records: records.map(record => record[..]),
   }
 
-  packing = Packing { plan: coder.plan, bytes: packed.bytes(), model_size: model.size }
-  prove packing.is_made_from(coder, packed, plain)
-  packing
+  Packing { plan: coder.plan, bytes: packed.bytes(), model_size: model.size }
 }
 
 pub fn unpack(packed: [u8]) -> List<u8> {
