@@ -31,8 +31,9 @@ Made-up texts flatter it. On 6,078 real pairs from desktop software (393 KB), th
 which is 15% less than separate coding. `xz -9e` gives 93 KB, and can't decode one pair alone. On
 four cores, packing those takes 0.6 s, unpacking 0.07 s, and getting one pair 0.03 s.
 
-Everything is held in memory: packing 200,000 pairs (28 MB) takes about a minute and 2 GB. Input
-that isn't text comes back exactly, but grows: random bytes did by 29%.
+Everything is held in memory: packing 200,000 pairs (28 MB) takes about a minute and 2 GB. Long
+texts take more: 4,000 pairs of 250 words a side (14 MB) took 2.4 GB. Input that isn't text comes
+back exactly, but grows: random bytes did by 29%.
 
 ## How it works
 - A text is cut into words and the gaps between them (`tokens`). Words that recur make up the
@@ -83,8 +84,8 @@ The two files that aren't written aren't checked.
 - That the command line reaches the right function and file, that a file is replaced whole, and that
   the input is never overwritten.
 - That the predictor matches a plain version, and that two files packed earlier still unpack.
-- That a cut is refused, and that a forged file with a right checksum causes no crash. Such a file
-  can decode to other text, or to a great deal of it.
+- That a cut is refused, and that a forged file with a right checksum causes no panic. Such a file
+  can decode to other text, and a small one can use up all the memory.
 
 To read the claims, start with `pack_to` in src/main.stet, src/packer.stet, and each `reads_back`.
 The top of src/range.stet says how the coders' proofs fit together, and src/proofs/ has their terms.
