@@ -6,6 +6,7 @@ import ./source { Source }
 const saved_plain: [u8] = embed "../test/saved/cabin.tsv"
 const saved_packed: [u8] = embed "../test/saved/cabin.ppk"
 const saved_varied: [u8] = embed "../test/saved/varied.ppk"
+const saved_tea: [u8] = embed "../test/saved/tea.ppk"
 
 table Piece   | bytes: List<u8> {
   tea         | "tea".bytes
@@ -108,6 +109,10 @@ test "so does one that uses more of the format" {
   expect codec.parse(archive.parse(saved_varied).model).plan == :arabic_first
   plain = unpack(saved_varied)
   expect (plain.size, crc.crc32(0, plain)) == (51_355, 0xe189_0985)
+}
+
+test "so does one with an Arabic decimal sign inside a number" {
+  expect unpack(saved_tea).utf8() == "Tea 3.5\tشاي ٣٫٥\n"
 }
 
 // The checksum stops accidents, so this makes it right again, to reach the code behind it.
