@@ -7,6 +7,7 @@ const saved_plain: [u8] = embed "../test/saved/cabin.tsv"
 const saved_packed: [u8] = embed "../test/saved/cabin.ppk"
 const saved_varied: [u8] = embed "../test/saved/varied.ppk"
 const saved_tea: [u8] = embed "../test/saved/tea.ppk"
+const saved_characters: [u8] = embed "../test/saved/characters.ppk"
 
 table Piece   | bytes: List<u8> {
   tea         | "tea".bytes
@@ -113,6 +114,30 @@ test "so does one that uses more of the format" {
 
 test "so does one with an Arabic decimal sign inside a number" {
   expect unpack(saved_tea).utf8() == "Tea 3.5\tشاي ٣٫٥\n"
+}
+
+// Each byte, and each Latin-1 and Arabic character, by itself, in a word and in a number. The two
+// texts are the same, so reading the second depends on how the first is cut, shaped and copied.
+fn character_lines() -> List<u8> {
+  var characters = List<List<u8>>()
+  for byte in 0..256 {
+    if u8(byte) is not '\t' | '\n' { characters.push([u8(byte)]) }
+  }
+
+  for code in 0x80..0x700 {
+    if code is not 0x100..=0x5ff and Char.of(u32(code)) is some(char) {
+      characters.push("{char}".bytes)
+    }
+  }
+
+  samples.file_of(characters.map(character => {
+    text = concat([character, " a", character, " 1", character, "250"])
+    Pair { english: text, arabic: text }
+  }))
+}
+
+test "so does one with every byte, and every Latin-1 and Arabic character" {
+  expect unpack(saved_characters) == character_lines()
 }
 
 // The checksum stops accidents, so this makes it right again, to reach the code behind it.

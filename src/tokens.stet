@@ -113,6 +113,8 @@ fn char_at(text: [u8], at: Int) -> (Kind, Int) {
   (kind_of_code(Int(char)), size)
 }
 
+// A reader puts spaces back by these kinds, so changing one changes the text of files already
+// packed.
 table kind_of_code(code: Int) -> Kind {
   0x30..=0x39 or 0x41..=0x5a or 0x61..=0x7a => :other_word  // ASCII digits and letters
   0..=0xbf or 0xd7 or 0xf7                  => :gap         // the rest of ASCII, and Latin signs

@@ -30,3 +30,70 @@ test "joining undoes splitting, for whole and broken characters" (pieces: List<P
   text = pieces.flat_map(piece => piece.bytes)
   expect join(split(text)) == text
 }
+
+// Each kind lasts until the next one's code. Files on aircraft are read by these kinds, so never
+// change this list to suit the code.
+const kinds_in_files: List<(Int, Kind)> = [
+  (0, :gap),
+  (0x30, :other_word),
+  (0x3a, :gap),
+  (0x41, :other_word),
+  (0x5b, :gap),
+  (0x61, :other_word),
+  (0x7b, :gap),
+  (0xc0, :other_word),
+  (0xd7, :gap),
+  (0xd8, :other_word),
+  (0xf7, :gap),
+  (0xf8, :other_word),
+  (0x600, :gap),
+  (0x610, :arabic),
+  (0x61b, :gap),
+  (0x620, :arabic),
+  (0x660, :other_word),
+  (0x66a, :gap),
+  (0x66e, :arabic),
+  (0x6d4, :gap),
+  (0x6d5, :arabic),
+  (0x700, :other_word),
+  (0x2000, :gap),
+  (0x2c00, :other_word),
+  (0xfb50, :arabic),
+  (0xfefd, :other_word),
+  (0xfeff, :gap),
+  (0xff00, :other_word),
+]
+
+// Goes through all of Unicode, and returns each code at which the answer changes, with the new one.
+fn changes_in<T: Equal + Copy>(answer_for: fn(Char) -> T) -> List<(Int, T)> {
+  var changes = List<(Int, T)>()
+  for code in 0..=0x10ffff {
+    char = Char.of(u32(code)) else continue
+    answer = answer_for(char)
+    if changes.last() is some((_, previous)) and previous == answer { continue }
+    changes.push((code, answer))
+  }
+
+  changes
+}
+
+test "every character has the kind that packed files count on" {
+  expect changes_in(char => kind_of("{char}")) == kinds_in_files
+}
+
+test "each byte of a broken character is a gap" {
+  // These are cut short, too long for their value, a surrogate, and past the end of Unicode.
+  broken: List<List<u8>> = [
+    [0xef, 0xad],
+    [0xf0, 0x9f, 0x8d],
+    [0xc1, 0x81],
+    [0xe0, 0x98, 0xa7],
+    [0xed, 0xa0, 0x80],
+    [0xf4, 0x90, 0x80, 0x80],
+  ]
+  for bytes in broken {
+    for at in 0..bytes.size { expect char_at(bytes, at) == (:gap, 1) }
+  }
+
+  for byte in 0x80..=0xff { expect char_at([u8(byte), 'a'], 0) == (:gap, 1) }
+}
