@@ -26,6 +26,43 @@ test "a file is packed, and comes back whole or a pair at a time" with scenarios
   })
 }
 
+// Packs the lines, the last of which has this ending, and asks for them all and then for some.
+fn check_lines(lines: [Str], ending: Str, numbers: [Int]) {
+  input = lines.join("\n") + ending
+  write_file("lines", input)
+  packed = run_command("pack lines -o packed")
+  expect packed.exit_code == 0 and packed.stdout == "" and packed.stderr.contains("Saving")
+  expect run_command("unpack packed") == CommandResult { stdout: input }
+  expect run_command("get packed {numbers.map(number => "{number}").join(" ")}")
+    == CommandResult { stdout: numbers.map(number => "{lines[number - 1]}\n").join("") }
+}
+
+test "a menu's numbers and codes come back as they were written" with scenarios {
+  lines = [
+    "Juice 330ml\tعصير 330 مل",
+    "Perfume QAR45\tعطر ٤٥ ريال",
+    "Bag 50x37x25cm\tحقيبة ٥٠ × ٣٧ × ٢٥ سم",
+    "Earn 1,250 miles\tاكسب 1250 ميل",
+    "Earn 1250000 miles\tاكسب ١٬٢٥٠٬٠٠٠ ميل",
+    "Flight QR7, seat 12A\tالرحلة \u{200e}QR7، المقعد 12A",
+  ]
+  with_tool(() => {
+    check_lines(lines, "\n", [5, 1, 3])
+    check_lines(["Tea 3.5\tشاي ٣٫٥"], "\n", [1])
+  })
+}
+
+test "so do odd zeros and separators, and numbers that disagree" with scenarios {
+  lines = [
+    "Water 0330ml\tماء ٣٣٠مل",
+    "Rows 1,2,3 and 12,50\tالصفوف ١٢٣ و١٢٥٠",
+    "QAR1,250.50\t\u{200f}١٢٥٠٫٥ ريال",
+    "1,,250, ,007\t1٢5٠ ٬007٬",
+    "Juice 330ml\tعصير 300 ml",
+  ]
+  with_tool(() => check_lines(lines, "", [5, 4]))
+}
+
 test "pairs can come from standard input" with scenarios {
   with_tool(() => {
     expect run_command("pack - -o packed", input: "Exit\tمخرج").exit_code == 0

@@ -1,6 +1,6 @@
 import crc
 import ./range
-import ./samples
+import ./samples { NumberStyle }
 import ./source { Source }
 
 const saved_plain: [u8] = embed "../test/saved/cabin.tsv"
@@ -42,6 +42,29 @@ fn check_every_plan(input: [u8]) {
 test "both texts come back byte for byte" (lines: List<(List<Piece>, List<Piece>)>) {
   pairs =
     lines.map(((english, arabic)) => Pair { english: text_of(english), arabic: text_of(arabic) })
+  check_every_plan(samples.file_of(pairs))
+}
+
+// There are few numbers, so that the two texts often have the same one, or nearly.
+table Number | digits: Str {
+  zero       | "0"
+  zeros      | "0000"
+  short      | "250"
+  padded     | "0250"
+  thousands  | "1250"
+  millions   | "1250250"
+}
+
+type Written = List<(Number, NumberStyle)> where it.size <= 3
+
+fn line_of(numbers: Written) -> Text {
+  numbers.map(((number, style)) => style.write(number.digits)).join("")
+}
+
+test "numbers come back as written, even where the texts disagree" (
+  lines: List<(Written, Written)>,
+) {
+  pairs = lines.map(((english, arabic)) => samples.pair(line_of(english), line_of(arabic)))
   check_every_plan(samples.file_of(pairs))
 }
 

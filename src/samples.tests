@@ -70,11 +70,44 @@ fn random_pair(edit rng: random.Rng) -> Pair {
     }
     else => {
       name = "Sky{Char(u8('a' + rng.below(26)))}{Char(u8('a' + rng.below(26)))}"
-      pair("Earn {number} miles with {name}", "اكسب {arabic_digits(number)} ميل مع {name}")
+      pair("Earn {number} miles with {name}", "اكسب {arabic_digits("{number}")} ميل مع {name}")
     }
   }
 }
 
-fn arabic_digits(number: Int) -> Text {
-  "{number}".bytes.flat_map(digit => [0xd9, 0xa0 + (digit - '0')]).utf8_lossy()
+fn arabic_digits(digits: Str) -> Text {
+  digits.bytes.flat_map(digit => [0xd9, 0xa0 + (digit - '0')]).utf8_lossy()
+}
+
+pub table Neighbor | letters: Str {
+  space            | " "
+  capitals         | "QAR"
+  lower_case       | "ml"
+  accented         | "é"
+  arabic           | "مل"
+}
+
+pub table Grouping | separator: Str {
+  ungrouped        | ""
+  comma            | ","
+  arabic           | "٬"
+}
+
+// One way to write numbers: what touches them, which digits they have, and how they're grouped.
+pub data NumberStyle {
+  before: Neighbor,
+  after: Neighbor,
+  has_arabic_digits: Bool,
+  grouping: Grouping,
+}
+
+pub fn NumberStyle.write(self, digits: Str) -> Text {
+  var text = "{@before.letters}"
+  for at in 0..digits.size {
+    if at > 0 and (digits.size - at) % 3 == 0 { text.add(@grouping.separator) }
+    digit = digits[at..at + 1]
+    if @has_arabic_digits { text.add(arabic_digits(digit)) } else { text.add(digit) }
+  }
+
+  text + @after.letters
 }

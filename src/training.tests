@@ -1,6 +1,7 @@
+import random
 import ./predictor { Predictor }
 import ./range { Decoder, Encoder }
-import ./samples
+import ./samples { NumberStyle }
 
 // Codes a text with the model, and decodes it with a copy that has been written and read. Returns
 // the coded size in bits, which is how many bytes it takes eight times over.
@@ -90,6 +91,20 @@ test "new numbers and names are copied, and still code when they differ from the
     ("Earn 27 miles with Skyab", arabic),
   ])
   expect sizes[0] <= 2 and sizes[1] > 120
+}
+
+test "a number is copied, however each text writes it" (first: NumberStyle, second: NumberStyle) {
+  var rng = random.new(0)
+  numbers = List.filled_by(200, at => "{rng.below((10).pow(1 + at % 10))}")
+  pairs = numbers.map(number => samples.pair(first.write(number), second.write(number)))
+  (alone, model) = train(pairs.map(pair => pair.english[..]), pairs.map(pair => pair.arabic[..]))
+
+  // Without a copy, each digit would take over three bits. The letters and their order take some
+  // too.
+  for number in ["330", "1250", "40007", "999999", "1250000", "27182818", "3141592653"] {
+    source = Source.of(first.write(number), alone.vocabulary, model.vocabulary)
+    expect check_translation(model, source, second.write(number)) <= 2 * number.size
+  }
 }
 
 test "a name that's too far away to copy is spelled" {
