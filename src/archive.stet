@@ -1,6 +1,6 @@
 // The packed file's layout. It knows nothing of what the model or a record holds.
 //
-//   4 bytes   "PPK1"
+//   4 bytes   the format's magic number, such as "PPK1"
 //   1 byte    1 if the last line ends with a line feed, or else 0
 //   model     its size as a LEB128 number, and then its bytes
 //   index     the same. It's a range-coded stream: how many records, and then each one's size
@@ -11,14 +11,13 @@ part proofs/archive
 import crc
 import cursor
 import leb128
+import ./formats { Format }
 import ./numbers { Mark, Series, is_codable, marks_of, steps_of, steps_of_more }
 import ./range { Damaged, Decoder, Encoder, Script, Step, spells }
 
-const magic = "PPK1"
-
 pub data NotAnArchive {}
 
-pub data Archive { ends_with_newline: Bool, model: [u8], records: List<[u8]> }
+pub data Archive { format: Format, ends_with_newline: Bool, model: [u8], records: List<[u8]> }
 
 // A file reads back as the model and the records that were written, whatever they hold.
 pub fn reads_back(archive: Archive) -> Bool {
@@ -39,7 +38,7 @@ pub proof fn damage_is_refused(good: [u8], damaged: [u8], at: Int, byte: u8) {
 pub fn Archive.bytes(self) -> List<u8> {
   claim is_file_of(result, self)
 
-  var output = copy magic.bytes
+  var output = @format.magic.list()
   output.push(u8(Int(@ends_with_newline)))
   cursor.put_length_prefixed(edit output, @model)
   cursor.put_length_prefixed(edit output, index_of(@records))
@@ -64,26 +63,33 @@ pub fn parse(input: [u8]) -> Archive fails NotAnArchive | Damaged {
     if is_file_of(input, archive) { succeeds and result == archive }
   }
 
-  if not input.starts_with(magic) { fail NotAnArchive {} }
+  format = Format.all.first_where(each => input.starts_with(each.magic)) else fail NotAnArchive {}
   checked = input[..input.size - 4]
   if input.le32(checked.size) != crc.crc32(0, checked) { fail Damaged {} }
-  parse_sections(checked) catch cursor.Error(_) { fail Damaged {} }
+  parse_sections(checked, format) catch cursor.Error(_) { fail Damaged {} }
 }
 
-fn parse_sections(checked: [u8]) -> Archive {
+fn parse_sections(checked: [u8], format: Format) -> Archive {
   claim every archive: Archive {
     every index: List<u8> {
-      if is_layout(checked, archive, index) { succeeds and result == archive }
+      if is_layout(checked, archive, index) and archive.format == format {
+        succeeds and result == archive
+      }
     }
   }
 
   var reader = cursor.new(checked)
-  _ = reader.bytes(magic.size)
+  _ = reader.bytes(format.magic.size)
   newline_flag = reader.u8()
   if newline_flag > 1 { fail Damaged {} }
   model = read_section(edit reader)
   index = read_section(edit reader)
-  Archive { ends_with_newline: newline_flag == 1, model, records: cut_records(index, reader.rest) }
+  Archive {
+    format,
+    ends_with_newline: newline_flag == 1,
+    model,
+    records: cut_records(index, reader.rest),
+  }
 }
 
 fn read_section(edit reader: cursor.Cursor) -> [u8] {

@@ -3,6 +3,7 @@ part proofs/codec
 
 import parallel
 import ./corpus { Pair }
+import ./formats { Format }
 import ./model { Model }
 import ./numbers { Series }
 import ./predictor { Predictor }
@@ -20,7 +21,7 @@ pub table Plan  | title: Str {
   arabic_first  | "Arabic first"
 }
 
-pub data Codec { plan: Plan, first: Model, second: Model }
+pub data Codec { format: Format, plan: Plan, first: Model, second: Model }
 
 pub fn Codec.bytes(self) -> List<u8> {
   var encoder = Encoder(), plans = Series()
@@ -30,13 +31,13 @@ pub fn Codec.bytes(self) -> List<u8> {
   encoder.finish()
 }
 
-pub fn parse(bytes: [u8]) -> Codec {
+pub fn parse(bytes: [u8], format: Format) -> Codec {
   var decoder = Decoder(bytes), plans = Series()
   plan = Plan.all.get(plans.get(edit decoder)) else fail Damaged {}
   first = Model.get(edit decoder, 0)
   second =
     Model.get(edit decoder, if plan == :separate { 0 } else { first.vocabulary.symbol_count() })
-  Codec { plan, first, second }
+  Codec { format, plan, first, second }
 }
 
 // Scratch space for each language, which the pairs of a batch share.

@@ -48,28 +48,33 @@ fn any_model(edit rng: random.Rng, source_symbol_count: Int) -> Model {
   Model { vocabulary, frequencies, weights }
 }
 
-fn any_codec(plan: Plan, seed: u32) -> Codec {
+fn any_codec(format: Format, plan: Plan, seed: u32) -> Codec {
   var rng = random.new(seed)
   first = any_model(edit rng, 0)
   second = any_model(edit rng, if plan == :separate { 0 } else { first.vocabulary.symbol_count() })
-  Codec { plan, first, second }
+  Codec { format, plan, first, second }
 }
 
 fn text_of(words: [Word]) -> List<u8> { words.map(word => word.bytes).join([' ']) }
 
-test "any model reads back from its bytes" (plan: Plan, seed: u32) {
-  codec = any_codec(plan, seed)
-  expect parse(codec.bytes()) == codec
+test "any model reads back from its bytes" (format: Format, plan: Plan, seed: u32) {
+  codec = any_codec(format, plan, seed)
+  expect parse(codec.bytes(), format) == codec
 }
 
-test "any model codes any pairs" (plan: Plan, seed: u32, lines: List<(List<Word>, List<Word>)>) {
+test "any model codes any pairs" (
+  format: Format,
+  plan: Plan,
+  seed: u32,
+  lines: List<(List<Word>, List<Word>)>,
+) {
   pairs =
     lines.map(((english, arabic)) => Pair { english: text_of(english), arabic: text_of(arabic) })
-  expect any_codec(plan, seed).reads_back(pairs)
+  expect any_codec(format, plan, seed).reads_back(pairs)
 }
 
 test "a plan that doesn't exist is refused" {
   var encoder = Encoder(), plans = Series()
   plans.put(edit encoder, Plan.all.size)
-  expect parse(encoder.finish()) fails Damaged {}
+  expect parse(encoder.finish(), each(Format.all)) fails Damaged {}
 }

@@ -3,6 +3,7 @@ import parallel
 import ./archive { Archive }
 import ./codec { Codec, Plan }
 import ./corpus { Corpus, Pair, lines_numbered, lines_of }
+import ./formats
 import ./training
 
 pub data NoSuchPair { number: Int, pair_count: Int }
@@ -24,6 +25,7 @@ spec fn Packing.is_of(self, plain: Corpus) -> Bool {
 spec fn Packing.is_made_from(self, coder: Codec, sections: Archive, plain: Corpus) -> Bool {
   archive.is_file_of(@bytes, sections)
     and coder.plan == @plan
+    and sections.format == coder.format
     and sections.model == coder.bytes()
     and sections.model.size == @model_size
     and coder.are_records(sections.records, plain.pairs)
@@ -90,7 +92,7 @@ pub spec fn holds(packed: [u8], input: [u8]) -> Bool {
 
 spec fn holds_pairs(packed: [u8], plain: Corpus) -> Bool {
   archive.parse(packed) returns sections
-    and codec.parse(sections.model) returns coder
+    and codec.parse(sections.model, sections.format) returns coder
     and coder.gives_alone(sections.records, plain.pairs)
     and sections.ends_with_newline == plain.ends_with_newline
 }
@@ -106,18 +108,19 @@ fn pack_every_way(plain: Corpus) -> Packings {
       () => training.train(arabic, english),
     )
 
+  format = formats.newest
   Packings {
     pair_count: plain.pairs.size,
     separate: pack_with(
-      Codec { plan: :separate, first: english_alone, second: arabic_alone },
+      Codec { format, plan: :separate, first: english_alone, second: arabic_alone },
       plain,
     ),
     english_first: pack_with(
-      Codec { plan: :english_first, first: english_alone, second: arabic_from_english },
+      Codec { format, plan: :english_first, first: english_alone, second: arabic_from_english },
       plain,
     ),
     arabic_first: pack_with(
-      Codec { plan: :arabic_first, first: arabic_alone, second: english_from_arabic },
+      Codec { format, plan: :arabic_first, first: arabic_alone, second: english_from_arabic },
       plain,
     ),
   }
@@ -129,6 +132,7 @@ fn pack_with(coder: Codec, plain: Corpus) -> Packing {
   model = coder.bytes()
   records = coder.encode(plain.pairs)
   packed = Archive {
+    format: coder.format,
     ends_with_newline: plain.ends_with_newline,
     model,
     records: records.map(record => record[..]),
@@ -154,8 +158,8 @@ fn contents_of(packed: [u8]) -> Corpus {
     if holds_pairs(packed, plain) { succeeds and result == plain }
   }
 
-  Archive { ends_with_newline, model, records } = archive.parse(packed)
-  Corpus { pairs: codec.parse(model).decode(records), ends_with_newline }
+  Archive { format, ends_with_newline, model, records } = archive.parse(packed)
+  Corpus { pairs: codec.parse(model, format).decode(records), ends_with_newline }
 }
 
 // Decodes just the pairs with these numbers, which count from 1, and returns a line for each.
@@ -199,10 +203,10 @@ fn pairs_numbered(packed: [u8], numbers: [Int]) -> List<Pair> {
     }
   }
 
-  Archive { model, records, .. } = archive.parse(packed)
+  Archive { format, model, records, .. } = archive.parse(packed)
   if numbers.first_where(number => not 1 <= number <= records.size) is some(number) {
     fail NoSuchPair { number, pair_count: records.size }
   }
 
-  codec.parse(model).decode(numbers.map(number => records[number - 1]))
+  codec.parse(model, format).decode(numbers.map(number => records[number - 1]))
 }

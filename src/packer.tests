@@ -108,7 +108,7 @@ test "each plan's file says which it is, and its records start with that languag
   pairs = samples.pairs(20)
   plan = each(Plan.all)
   sections = archive.parse(pack(samples.file_of(pairs)).by_plan(plan).bytes)
-  coder = codec.parse(sections.model)
+  coder = codec.parse(sections.model, sections.format)
   expect coder.plan == plan
   for at, record in sections.records {
     first = coder.first.text_afresh(range.Decoder(record), Source.empty(coder.first.vocabulary))
@@ -130,7 +130,7 @@ test "a file that was packed earlier still unpacks" { expect unpack(saved_packed
 // This one has Arabic first, a large vocabulary, a pair that's longer than the predictor's reach,
 // and the characters at each edge of `tokens.kind_of_code`.
 test "so does one that uses more of the format" {
-  expect codec.parse(archive.parse(saved_varied).model).plan == :arabic_first
+  expect codec.parse(archive.parse(saved_varied).model, :ppk1).plan == :arabic_first
   plain = unpack(saved_varied)
   expect (plain.size, crc.crc32(0, plain)) == (51_355, 0xe189_0985)
 }
@@ -172,7 +172,7 @@ test "a forged file is refused or decoded, with no crash" (edits: List<(u16, u8)
 }
 
 test "any bytes at all are refused or decoded as a record, with no crash" (record: List<u8>) {
-  coder = codec.parse(archive.parse(saved_packed).model)
+  coder = codec.parse(archive.parse(saved_packed).model, :ppk1)
   _ = coder.decode([record[..]]) catch range.Damaged(_) { return }
 }
 

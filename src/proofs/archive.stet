@@ -14,7 +14,7 @@ spec fn is_sealed(file: [u8]) -> Bool {
 spec fn is_layout(checked: [u8], archive: Archive, index: [u8]) -> Bool {
   is_index(index, archive.records)
     and checked
-      == magic.bytes
+      == archive.format.magic
         + [u8(Int(archive.ends_with_newline))]
         + section_of(archive.model)
         + section_of(index)
