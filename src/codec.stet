@@ -134,5 +134,5 @@ fn Codec.pair_of(self, take first: List<u8>, take second: List<u8>) -> Pair {
 
 fn Codec.source_of(self, first_text: [u8]) -> Source {
   if @plan == :separate { return Source.empty(@second.vocabulary) }
-  Source.of(first_text, @first.vocabulary, @second.vocabulary)
+  Source.of(first_text, @first.vocabulary, @second.vocabulary, @format)
 }

@@ -1,8 +1,9 @@
 // The text that was coded first, as the other language's model sees it.
+import ./formats { Format }
 import ./tokens
 import ./vocabulary { Vocabulary, unknown }
 
-// What a token looks like, which says a lot about whether a translation will keep it.
+// What a token's run looks like, which says a lot about whether a translation will keep it.
 pub type Shape = number | code | capitalized | plain | arabic | gap
 
 pub data SourceWord {
@@ -24,16 +25,24 @@ pub fn Source.empty(target: Vocabulary) -> Source {
   Source { words: [], copies: Set(), first_copy: target.symbol_count() }
 }
 
-pub fn Source.of(text: [u8], own: Vocabulary, target: Vocabulary) -> Source {
+pub fn Source.of(
+  text: [u8],
+  own: Vocabulary,
+  target: Vocabulary,
+  format: Format = formats.newest,
+) -> Source {
   claim result.is_for(target)
 
   var source = Source.empty(target)
-  for token in tokens.split(text) {
-    shape = shape_of(token)
-    copied = source.add_copy(token, target)
-    swapped = if shape is :number | :code { with_digits_swapped(token) } else { none }
-    converted = swapped.map(bytes => source.add_copy(bytes, target))
-    source.words.push(SourceWord { symbol: own.symbol_of(token), shape, copied, converted })
+  for run in tokens.runs(text) {
+    // The 7 in "QR7" tends to keep its script and a 7 by itself doesn't, so the shape is the run's.
+    shape = shape_of(run)
+    for token in tokens.of_run(run, format) {
+      copied = source.add_copy(token, target)
+      swapped = if shape is :number | :code { with_digits_swapped(token) } else { none }
+      converted = swapped.map(bytes => source.add_copy(bytes, target))
+      source.words.push(SourceWord { symbol: own.symbol_of(token), shape, copied, converted })
+    }
   }
 
   source

@@ -1,12 +1,29 @@
 // Cuts a text into tokens, and joins them again. Any bytes will do, even ones that aren't UTF-8.
 //
-// A token is an Arabic word with its vowel marks, a word or number in any other script, or the gap
+// A run is an Arabic word with its vowel marks, a word or number in any other script, or the gap
 // between two words. The commonest gap, a single space, is left out. So where two words touch, as
-// in "وWiFi", an empty token stands between them.
+// in "وWiFi", an empty gap stands between them.
+//
+// Each run is a token, unless it has digits. Those are cut from the letters beside them, and into
+// the groups that commas would make. So "1250ml" and "1,250 ml" differ only in their gaps, and the
+// number in either can be copied from the other.
+import ./formats { Format }
+
+const group_size = 3
 
 pub type Kind = arabic | other_word | gap
 
+// The tokens to write. Joining is the same in every format, so it doesn't need to know whose they
+// are.
 pub fn split(text: [u8]) -> List<[u8]> {
+  claim joined(result) == text
+
+  var tokens = List<[u8]>()
+  for run in runs(text) { tokens.append(of_run(run, formats.newest)) }
+  tokens
+}
+
+pub fn runs(text: [u8]) -> List<[u8]> {
   claim joined(result) == text
 
   var tokens = List<[u8]>(), start = 0, follows_word = false
@@ -28,6 +45,40 @@ pub fn split(text: [u8]) -> List<[u8]> {
   }
 
   tokens
+}
+
+// A run's tokens: its letters and its groups of digits, with an empty gap between each two.
+pub fn of_run(run: [u8], format: Format) -> List<[u8]> {
+  if format == :ppk1 or kind_of(run) != :other_word { return [run] }
+
+  var tokens = List<[u8]>(), start = 0, at = 0, digits_left = 0, follows_digit = false
+  while at < run.size {
+    if digits_left == 0 { digits_left = count_digits(run[at..]) }
+    is_digit = digits_left > 0
+    if at > 0 and (is_digit != follows_digit or (is_digit and digits_left % group_size == 0)) {
+      tokens.push(run[start..at])
+      tokens.push(run[..0])
+      start = at
+    }
+
+    if is_digit { digits_left -= 1 }
+    follows_digit = is_digit
+    at += char_at(run, at).1
+  }
+
+  tokens.push(run[start..])
+  tokens
+}
+
+// How many ASCII or Arabic-Indic digits a text starts with.
+fn count_digits(text: [u8]) -> Int {
+  var count = 0, at = 0
+  while text.decode_char(at) is some((char, size)) and Int(char) is 0x30..=0x39 | 0x660..=0x669 {
+    count += 1
+    at += size
+  }
+
+  count
 }
 
 // The tokens in a row, with a space between each two words.

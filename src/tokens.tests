@@ -1,7 +1,8 @@
 fn cut(text: Str) -> List<Text> { split(text).map(token => token.utf8_lossy()) }
 
 test "only a single space between two words is left out" {
-  expect cut("Tea, or  coffee on A380 ") == ["Tea", ", ", "or", "  ", "coffee", "on", "A380", " "]
+  expect cut("Tea, or  coffee on A380 ")
+    == ["Tea", ", ", "or", "  ", "coffee", "on", "A", "", "380", " "]
   expect cut(" a") == [" ", "a"]
   expect cut("") == []
 }
@@ -14,8 +15,17 @@ test "words in two scripts that touch are kept apart by an empty token" {
   expect cut("وWiFi و25") == ["و", "", "WiFi", "و", "", "25"]
 }
 
+test "digits are cut from letters, and into the groups that commas would make" {
+  expect cut("1250ml") == ["1", "", "250", "", "ml"]
+  expect cut("1,250 ml") == ["1", ",", "250", "ml"]
+  expect cut("QAR١٢٥٠٠٠") == ["QAR", "", "١٢٥", "", "٠٠٠"]
+  expect cut("50x0037é") == ["50", "", "x", "", "0", "", "037", "", "é"]
+  expect cut("1٢5٠000") == ["1", "", "٢5٠", "", "000"]
+}
+
 table Piece | bytes: List<u8> {
   latin     | ['a']
+  one       | ['1']
   space     | [' ']
   comma     | [',']
   alef      | [0xd8, 0xa7]
@@ -79,6 +89,19 @@ fn changes_in<T: Equal + Copy>(answer_for: fn(Char) -> T) -> List<(Int, T)> {
 
 test "every character has the kind that packed files count on" {
   expect changes_in(char => kind_of("{char}")) == kinds_in_files
+}
+
+// Each code at which characters start or stop being cut from a word's letters, as digits are.
+fn digits_in_files(format: Format) -> List<(Int, Bool)> {
+  match format {
+    :ppk1 => [(0, false)]
+    :ppk2 => [(0, false), (0x30, true), (0x3a, false), (0x660, true), (0x66a, false)]
+  }
+}
+
+test "every character is a digit or not, as each format's files count on" {
+  format = each(Format.all)
+  expect changes_in(char => of_run("a{char}", format).size > 1) == digits_in_files(format)
 }
 
 test "each byte of a broken character is a gap" {

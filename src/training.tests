@@ -107,6 +107,21 @@ test "a number is copied, however each text writes it" (first: NumberStyle, seco
   }
 }
 
+test "a code is copied, with its letters" {
+  var rng = random.new(0)
+  codes = List.filled_by(200, at => {
+    (first, second) = (Char(u8('A' + rng.below(26))), Char(u8('A' + rng.below(26))))
+    if at % 2 == 0 { "{first}{second}{rng.below(1000)}" } else { "{rng.below(60)}{first}" }
+  })
+
+  pairs = codes.map(code => samples.pair("Go to {code}", "توجه إلى {code}"))
+  (alone, model) = train(pairs.map(pair => pair.english[..]), pairs.map(pair => pair.arabic[..]))
+  for code in ["QR7", "12A", "GF1024"] {
+    source = Source.of("Go to {code}", alone.vocabulary, model.vocabulary)
+    expect check_translation(model, source, "توجه إلى {code}") <= 2
+  }
+}
+
 test "a name that's too far away to copy is spelled" {
   source = "with ".repeat(40) + "QuartzJumbo"
   expect translated_sizes([(source, "QuartzJumbo")])[0] > 64
