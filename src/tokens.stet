@@ -18,13 +18,22 @@ pub type Kind = arabic | other_word | gap
 pub fn split(text: [u8]) -> List<[u8]> {
   claim joined(result) == text
 
+  all = runs(text)
   var tokens = List<[u8]>()
-  for run in runs(text) { tokens.append(of_run(run, formats.newest)) }
+  for at, run in all {
+    invariant joins_like(tokens, all[..at])
+
+    tokens.append(of_run(run, formats.newest))
+  }
+
   tokens
 }
 
 pub fn runs(text: [u8]) -> List<[u8]> {
   claim joined(result) == text
+  claim every run in result {
+    if is_word(run) { has_no_gap(run) }
+  }
 
   var tokens = List<[u8]>(), start = 0, follows_word = false
   while start < text.size {
@@ -49,10 +58,24 @@ pub fn runs(text: [u8]) -> List<[u8]> {
 
 // A run's tokens: its letters and its groups of digits, with an empty gap between each two.
 pub fn of_run(run: [u8], format: Format) -> List<[u8]> {
+  claim every before: List<[u8]> {
+    if has_no_gap(run) or not is_word(run) { joins_like(before + result, before + [run]) }
+  }
+
   if format == :ppk1 or kind_of(run) != :other_word { return [run] }
 
   var tokens = List<[u8]>(), start = 0, at = 0, digits_left = 0, follows_digit = false
   while at < run.size {
+    invariant at == 0 or start < at
+    invariant if has_no_gap(run) { has_no_gap(run[at..]) and is_word(run[start..]) }
+    invariant if start == 0 and at > 0 { is_word(run[..at]) }
+    invariant if start == 0 { tokens == [] } else { tokens.last() == run[..0] }
+    invariant every before: List<[u8]> {
+      if start > 0 {
+        joined(before + tokens) + run[start..] == joined(before + [run])
+      }
+    }
+
     if digits_left == 0 { digits_left = count_digits(run[at..]) }
     is_digit = digits_left > 0
     if at > 0 and (is_digit != follows_digit or (is_digit and digits_left % group_size == 0)) {
@@ -86,6 +109,17 @@ pub spec fn joined(tokens: [[u8]]) -> [u8] {
   last = tokens.last() else return []
   before = tokens[..tokens.size - 1]
   joined(before) + (if ends_with_word(before) and is_word(last) { [' '] } else { [] }) + last
+}
+
+// Whether two rows of tokens give the same text, whatever is added to them.
+spec fn joins_like(tokens: [[u8]], others: [[u8]]) -> Bool {
+  joined(tokens) == joined(others) and ends_with_word(tokens) == ends_with_word(others)
+}
+
+spec fn has_no_gap(text: [u8]) -> Bool {
+  decreases text.size
+
+  text.is_empty() or (is_word(text) and has_no_gap(text[char_at(text, 0).1..]))
 }
 
 spec fn ends_with_word(tokens: [[u8]]) -> Bool { tokens.last() is some(last) and is_word(last) }
@@ -147,10 +181,15 @@ fn run_at(text: [u8], start: Int) -> (Kind, Int) {
   claim start < result.1 <= text.size
   claim result.0 == char_at(text, start).0 and result.0 == kind_of(text[start..result.1])
   claim result.1 == text.size or char_at(text, result.1).0 != result.0
+  claim result.0 == :gap or has_no_gap(text[start..result.1])
 
   (kind, first_size) = char_at(text, start)
   var end = start + first_size
   while end < text.size {
+    invariant every stop in end..=text.size {
+      if kind != :gap and has_no_gap(text[end..stop]) { has_no_gap(text[start..stop]) }
+    }
+
     (next_kind, size) = char_at(text, end)
     if next_kind != kind { break }
     end += size
