@@ -1,13 +1,24 @@
 import crc
+import ./formats { Format }
 import ./range
 import ./samples { NumberStyle }
 import ./source { Source }
 
+const saved_files = embed "../test/saved/"
 const saved_plain: [u8] = embed "../test/saved/cabin.tsv"
-const saved_packed: [u8] = embed "../test/saved/cabin.ppk"
-const saved_varied: [u8] = embed "../test/saved/varied.ppk"
-const saved_tea: [u8] = embed "../test/saved/tea.ppk"
-const saved_characters: [u8] = embed "../test/saved/characters.ppk"
+const saved_numbers: [u8] = embed "../test/saved/numbers.tsv"
+
+// A file as it was packed when that format was the newest. Never pack one of these again.
+fn saved(name: Str, format: Format) -> List<u8> {
+  path = match format {
+    :ppk1 => "{name}.ppk"
+    :ppk2 => "ppk2/{name}.ppk"
+  }
+
+  (_, bytes) = saved_files.first_where(file => file.0 == path) else panic("a saved file is missing")
+  expect archive.parse(bytes).format == format
+  bytes
+}
 
 table Piece   | bytes: List<u8> {
   tea         | "tea".bytes
@@ -123,20 +134,32 @@ test "texts that have nothing to do with each other are coded separately" {
   expect pack(samples.file_of(shuffled)).best().plan == :separate
 }
 
-// Any change to the tokens, the speller or the predictor changes the format. If this fails, files
-// that were packed earlier would be misread, so give the new format a new magic number.
-test "a file that was packed earlier still unpacks" { expect unpack(saved_packed) == saved_plain }
+// Any change to the tokens, the speller or the predictor changes the format. If one of these fails,
+// files that were packed earlier would be misread, so add a Format, and make the change only in it.
+test "a file that was packed earlier still unpacks" {
+  expect unpack(saved("cabin", each(Format.all))) == saved_plain
+}
 
 // This one has Arabic first, a large vocabulary, a pair that's longer than the predictor's reach,
 // and the characters at each edge of `tokens.kind_of_code`.
 test "so does one that uses more of the format" {
-  expect codec.parse(archive.parse(saved_varied).model, :ppk1).plan == :arabic_first
-  plain = unpack(saved_varied)
+  format = each(Format.all)
+  packed = saved("varied", format)
+  expect codec.parse(archive.parse(packed).model, format).plan == :arabic_first
+  plain = unpack(packed)
   expect (plain.size, crc.crc32(0, plain)) == (51_355, 0xe189_0985)
 }
 
 test "so does one with an Arabic decimal sign inside a number" {
-  expect unpack(saved_tea).utf8() == "Tea 3.5\tشاي ٣٫٥\n"
+  expect unpack(saved("tea", each(Format.all))).utf8() == "Tea 3.5\tشاي ٣٫٥\n"
+}
+
+test "so does one with numbers and codes of many forms, whole or a pair at a time" {
+  packed = saved("numbers", each(Format.all))
+  expect unpack(packed) == saved_numbers
+  for at, pair in corpus.parse(saved_numbers).pairs {
+    expect get(packed, [at + 1]) == samples.file_of([pair])
+  }
 }
 
 // Each byte, and each Latin-1 and Arabic character, by itself, in a word and in a number. The two
@@ -160,26 +183,34 @@ fn character_lines() -> List<u8> {
 }
 
 test "so does one with every byte, and every Latin-1 and Arabic character" {
-  expect unpack(saved_characters) == character_lines()
+  expect unpack(saved("characters", each(Format.all))) == character_lines()
+}
+
+// The first version of the program takes any file that starts with "PPK1" for one that it can read.
+test "a new file has a magic number that older programs refuse" {
+  expect pack(saved_numbers).by_plan(each(Plan.all)).bytes.starts_with("PPK2")
 }
 
 // The checksum stops accidents, so this makes it right again, to reach the code behind it.
 test "a forged file is refused or decoded, with no crash" (edits: List<(u16, u8)>) {
-  var forged = copy saved_packed[..saved_packed.size - 4]
+  packed = saved("cabin", each(Format.all))
+  var forged = copy packed[..packed.size - 4]
   for (at, byte) in edits.first_items(3) { forged[4 + Int(at) * 31 % (forged.size - 4)] = byte }
   forged.put_le32(crc.crc32(0, forged))
   _ = unpack(forged) catch range.Damaged(_) { return }
 }
 
 test "any bytes at all are refused or decoded as a record, with no crash" (record: List<u8>) {
-  coder = codec.parse(archive.parse(saved_packed).model, :ppk1)
+  format = each(Format.all)
+  coder = codec.parse(archive.parse(saved("cabin", format)).model, format)
   _ = coder.decode([record[..]]) catch range.Damaged(_) { return }
 }
 
 test "the check before writing refuses a wrong or damaged file" {
-  expect unpacks_to(saved_packed, saved_plain)
-  expect not unpacks_to(saved_packed, saved_plain[..saved_plain.size - 1])
-  expect not unpacks_to(saved_packed[..saved_packed.size - 1], saved_plain)
+  packed = saved("cabin", each(Format.all))
+  expect unpacks_to(packed, saved_plain)
+  expect not unpacks_to(packed, saved_plain[..saved_plain.size - 1])
+  expect not unpacks_to(packed[..packed.size - 1], saved_plain)
 }
 
 test "a pair is the same after any other, and on either side of a batch's end" {

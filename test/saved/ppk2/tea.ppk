@@ -1,0 +1,1 @@
+PPK2˚¶Í?q t»e˚N≥gè/ßr¯«ê’>a–v<C˜ô¢Ë9E´õßöƒc˜âÌπ
