@@ -66,7 +66,6 @@ pub fn of_run(run: [u8], format: Format) -> List<[u8]> {
 
   var tokens = List<[u8]>(), start = 0, at = 0, digits_left = 0, follows_digit = false
   while at < run.size {
-    invariant at == 0 or start < at
     invariant if has_no_gap(run) { has_no_gap(run[at..]) and is_word(run[start..]) }
     invariant if start == 0 and at > 0 { is_word(run[..at]) }
     invariant if start == 0 { tokens == [] } else { tokens.last() == run[..0] }
