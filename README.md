@@ -17,33 +17,55 @@ The input has a pair on each line: the English, a tab and the Arabic.
 
     5,000 pairs, 530,284 bytes
                         model       pairs       total
-    separate            5,034      38,085      43,119
-    English first       3,121      20,252      23,373  written
-    Arabic first        3,076      20,608      23,684
-    Saving over separate coding: 19,746 bytes (45.7%)
+    separate            4,088      37,880      41,968
+    English first       2,653      19,942      22,595  written
+    Arabic first        2,937      20,597      23,534
+    Saving over separate coding: 19,373 bytes (46.1%)
 
 `-` stands for standard input or output. The exit code is 1 for bad input, a damaged file or a pair
 that isn't there, 2 for a wrong command line or a file that can't be read or written, and 3 if the
 check before writing fails.
 
+`pack` writes the format PPK2. `get` and `unpack` read that and the earlier PPK1. A program from
+before PPK2 refuses a new file with "that isn't a packed file", so update the readers first.
+
 ## What to expect
-Made-up texts flatter it. On 6,078 real pairs from desktop software (393 KB), the file is 83 KB,
-which is 15% less than separate coding. `xz -9e` gives 93 KB, and can't decode one pair alone. On
-four cores, packing those takes 0.6 s, unpacking 0.07 s, and getting one pair 0.03 s.
+Made-up texts flatter it. On 7,437 real pairs from desktop software (444 KB), the file is 90 KB,
+which is 17% less than separate coding. `xz -9e` gives 96 KB, and can't decode one pair alone. On
+four cores, packing those takes 0.4 s, unpacking 0.05 s, and getting one pair 0.03 s.
+
+A number is copied in ASCII or Arabic-Indic digits, where letters touch it ("330ml", "QAR45"), and
+where only one text groups its thousands ("1,250", "١٬٢٥٠"). So is a code such as "QR7" or "12A".
 
 Everything is held in memory: packing 200,000 pairs (28 MB) takes about a minute and 2 GB. Long
 texts take more: 4,000 pairs of 250 words a side (14 MB) took 2.4 GB. Input that isn't text comes
-back exactly, but grows: random bytes did by 29%.
+back exactly, but grows: random bytes did by 29%. A pair with a million digits a side took 12 s and 0.7 GB.
+
+## Limits
+- A text can't hold a line feed, and an English text can't hold a tab.
+- "Separate coding" is this same program with a model for each language, and nothing predicted
+  across them. So the saving is what translation earns, and not a gain over some other compressor.
+- The model and the pairs are one file, so pairs can't meet the wrong model, or be sent without it.
+- The checksum guards against accidents, and there's no signature. A forged file can show other
+  text, and one of 530 bytes can make `get` use 2 GB.
+- One checksum covers the whole file. If one byte is damaged, every pair is refused until the file
+  is sent again.
+- Source words more than 24 tokens from where the translation has got to aren't used, so a longer
+  passage that's in only one language can make a text lose its place. It still comes back exactly,
+  but the rest of it can take twice the room that separate coding would.
+- Numbers whose digits differ, such as "3.50" and "3.5", are copied only in the parts that match.
 
 ## How it works
-- A text is cut into words and the gaps between them (`tokens`). Words that recur make up the
-  `vocabulary`, and any other is spelled out (`speller`).
+- A text is cut into words and the gaps between them (`tokens`). Digits are cut from letters and
+  into groups of three, so "1250ml" is five tokens: 1, 250, ml and two empty gaps.
+- Words that recur make up the `vocabulary`, and any other is spelled out (`speller`).
 - For each token, the `predictor` makes a few guesses: words that tend to follow the last one, the
   translations of nearby source words, and copies of them, with 25 also offered as ٢٥. A guess is
   scored by where its source word lies, and whether that's accounted for already (`coverage`).
 - `alignment` proposes the translations. `fitting` learns the scores, and drops the entries that
   it estimates to cost more room in the model than they save in the pairs.
-- The choices are range coded. The file's layout is at the top of src/archive.stet.
+- The choices are range coded. The file's layout is at the top of src/archive.stet, and its
+  versions are in src/formats.stet.
 
 ## What's proved and what's tested
 The proofs are about calls that return. They don't rule out a crash, or running out of memory.
@@ -65,8 +87,9 @@ proved that it writes nothing unless they're the same, and then only to the outp
 
 **Proved of the round trip,** with no help from the check:
 - The input's lines come back from their pairs, and only a line with no tab is refused.
-- Any pairs come back from their records, with any model, so no word is lost for being unknown. That
-  covers the cut into tokens, spelling, copies, the guesses and the range coder.
+- Any pairs come back from their records, with any model, so no word is lost for being unknown, and
+  no number takes the other text's form. That covers the cut into tokens, spelling, copies, the
+  guesses and the range coder.
 - The model's bytes and the records come back from the packed file, with its index.
 - No guess has odds of zero, whatever the model says.
 
@@ -80,10 +103,15 @@ The two files that aren't written aren't checked.
 - How small the file is. test/long_tail.sh holds each plan's model and total to within 0.5%, on 500
   to 30,000 made-up pairs with a long tail of rare words. No test has real text. Other tests show
   that translations, word order and copies save room, and that entries which don't pay are dropped.
+- That numbers are copied: on generated ways of writing them, and on five price lists in
+  test/numbers.sh.
 - That each plan's file really has that language first.
 - That the command line reaches the right function and file, that a file is replaced whole, and that
   the input is never overwritten.
-- That the predictor matches a plain version, and that two files packed earlier still unpack.
+- That the predictor matches a plain version.
+- That files packed earlier give the same texts. The proofs are about one version of the program, and
+  the checksum covers the packed bytes and not the text. So five files of each format are kept in
+  test/saved, and every Unicode character is held to the kind that each format gives it.
 - That a cut is refused, and that a forged file with a right checksum causes no panic. Such a file
   can decode to other text, and a small one can use up all the memory.
 

@@ -13,8 +13,7 @@ const group_size = 3
 
 pub type Kind = arabic | other_word | gap
 
-// The tokens to write. Joining is the same in every format, so it doesn't need to know whose they
-// are.
+// Cuts a text as the newest format does. A reader joins tokens the same way in every format.
 pub fn split(text: [u8]) -> List<[u8]> {
   claim joined(result) == text
 
