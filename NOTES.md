@@ -4,13 +4,17 @@
 1. I get both texts back byte for byte, with their vowel marks and direction marks.
 2. I can decode any pair from the model and that pair's own bytes.
 3. No word is refused because the model has never seen it.
-4. The language that's coded first is the one that gives the smaller file, model included.
+4. `pack` codes first the language that gives the smaller file, model included. An update of changes
+   keeps the old file's model, format and first language.
 5. The sizes and the saving that I'm told are the real ones.
 6. A file that's damaged by accident is refused, and never shown to a passenger as some other text.
 7. Every number comes back exactly as I wrote it, with its own digits, zeros, separators and spacing,
    even where the two texts disagree.
 8. A file that I packed earlier still gives the same texts.
 9. An older program refuses a newer file that it can't read exactly.
+10. After any number of updates, I get my latest text back byte for byte, and each pair still decodes
+    by itself.
+11. An update is applied only to the very file that it was made from, and never when it's damaged.
 
 ## Other rules
 - A line with no tab, even a blank one, is refused with its number. Either text may be empty.
@@ -22,6 +26,11 @@
   rounded down.
 - `get` ends each pair with a line feed, even the last one of a file that had none.
 - A file that's named by `-o` is replaced whole or not at all.
-- The output can't be the input's file, whether either is named or is a redirected stream.
+- The output can't be an input's file, whether either is named or is a redirected stream.
 - Names are copied only where they keep their spelling. One in the other alphabet is a word like any
   other, and is learned if it recurs.
+- An update that changes nothing has its starting point as its result, so it can be applied again and
+  again. It's never refused as applied already.
+- Damage to either file is reported ahead of "already" and "different".
+- Only an update's own result counts as "already". A file from a later week is "different".
+- One pipe can't be both inputs, even under two names, such as `-` and /dev/stdin.
