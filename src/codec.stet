@@ -91,8 +91,14 @@ fn Codec.encode_one(self, pair: Pair, edit predictors: Predictors) -> List<u8> {
 
   (first, second) = @in_order(pair)
   var encoder = Encoder()
-  @first.put_text(edit encoder, edit predictors.first, Source.empty(@first.vocabulary), first)
-  @second.put_text(edit encoder, edit predictors.second, @source_of(first), second)
+  @first.put_text(
+    edit encoder,
+    edit predictors.first,
+    Source.empty(@first.vocabulary),
+    first,
+    @format,
+  )
+  @second.put_text(edit encoder, edit predictors.second, @source_of(first), second, @format)
   encoder.finish()
 }
 

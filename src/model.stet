@@ -1,6 +1,7 @@
 // The model of one language: all that's needed to code its texts, one at a time.
 part proofs/model
 
+import ./formats { Format }
 import ./frequencies { Frequencies }
 import ./predictor { Predictor, fallback, spelling }
 import ./range { Damaged, Decoder, Encoder, Script, Step, choice_step }
@@ -34,13 +35,14 @@ pub fn Model.put_text(
   edit predictor: Predictor,
   source: Source,
   text: [u8],
+  format: Format,
 ) {
   proved require source.is_for(@vocabulary)
-  claim encoder.steps == old encoder.steps + @text_steps(source, text)
-  claim @can_code(source, text)
+  claim encoder.steps == old encoder.steps + @text_steps(source, text, format)
+  claim @can_code(source, text, format)
 
   predictor.start(source)
-  @put_tokens(edit encoder, edit predictor, source, tokens.split(text))
+  @put_tokens(edit encoder, edit predictor, source, tokens.split(text, format))
 }
 
 pub fn Model.get_text(
@@ -59,10 +61,13 @@ pub fn Model.get_text(
   // It reads whatever `put_text` wrote.
   claim every script: Script {
     every text: List<u8> {
-      if @reads((old decoder).ahead(script), source, text) {
-        succeeds
-          and result == text
-          and (old decoder).ahead(script) == @text_steps(source, text) + decoder.ahead(script)
+      every format: Format {
+        if @reads((old decoder).ahead(script), source, text, format) {
+          succeeds
+            and result == text
+            and (old decoder).ahead(script)
+              == @text_steps(source, text, format) + decoder.ahead(script)
+        }
       }
     }
   }

@@ -225,3 +225,12 @@ test "the check refuses a file that has the right bytes in the wrong pairs" {
   expect unpack(merged.best().bytes) == "a\tb\nc\td\n".bytes
   expect not unpacks_to(merged.best().bytes, "a\tb\nc\td\n")
 }
+
+// An update adds records to a file of any format, whose model knows only that format's tokens.
+test "a pair is coded with an earlier file's model just as it was then" {
+  format = each(Format.all)
+  sections = archive.parse(saved(each("cabin", "numbers", "characters"), format))
+  coder = codec.parse(sections.model, format)
+  expect coder.encode(coder.decode(sections.records))
+    == sections.records.map(record => record.list())
+}

@@ -13,8 +13,8 @@ const group_size = 3
 
 pub type Kind = arabic | other_word | gap
 
-// Cuts a text as the newest format does. A reader joins tokens the same way in every format.
-pub fn split(text: [u8]) -> List<[u8]> {
+// Cuts a text as this format does. A reader joins tokens the same way in every format.
+pub fn split(text: [u8], format: Format = formats.newest) -> List<[u8]> {
   claim joined(result) == text
 
   all = runs(text)
@@ -22,7 +22,7 @@ pub fn split(text: [u8]) -> List<[u8]> {
   for at, run in all {
     invariant joins_like(tokens, all[..at])
 
-    tokens.append(of_run(run, formats.newest))
+    tokens.append(of_run(run, format))
   }
 
   tokens
@@ -125,7 +125,7 @@ spec fn ends_with_word(tokens: [[u8]]) -> Bool { tokens.last() is some(last) and
 spec fn is_word(token: [u8]) -> Bool { token.size <= Size.max_items() and kind_of(token) != :gap }
 
 // Joining undoes splitting, for any bytes.
-pub proof fn reads_back(text: [u8]) { claim join(split(text)) == text }
+pub proof fn reads_back(text: [u8], format: Format) { claim join(split(text, format)) == text }
 
 pub type Joiner {
   text: List<u8>,

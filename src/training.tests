@@ -1,4 +1,5 @@
 import random
+import ./formats
 import ./predictor { Predictor }
 import ./range { Decoder, Encoder }
 import ./samples { NumberStyle }
@@ -12,7 +13,10 @@ fn check_round_trip(model: Model, text: [u8]) -> Int {
 fn check_translation(model: Model, source: Source, text: [u8]) -> Int {
   var model_encoder = Encoder(), encoder = Encoder(), predictor = Predictor()
   model.put(edit model_encoder)
-  for _ in 0..8 { model.put_text(edit encoder, edit predictor, source, text) }
+  for _ in 0..8 {
+    model.put_text(edit encoder, edit predictor, source, text, formats.newest)
+  }
+
   model_bytes = model_encoder.finish()
   bytes = encoder.finish()
 

@@ -26,9 +26,9 @@ spec fn Codec.is_record(self, record: [u8], pair: Pair) -> Bool {
   opaque
 
   (first, second) = @in_order(pair)
-  @first.can_code(Source.empty(@first.vocabulary), first)
+  @first.can_code(Source.empty(@first.vocabulary), first, @format)
     and @known_source(first) is some(source)
-    and @second.can_code(source, second)
+    and @second.can_code(source, second, @format)
     and spells(record, @script_of(pair).steps)
 }
 
@@ -36,8 +36,8 @@ spec fn Codec.script_of(self, pair: Pair) -> Script {
   (first, second) = @in_order(pair)
   source = @known_source(first) else return Script { steps: [] }
   Script {
-    steps: @first.text_steps(Source.empty(@first.vocabulary), first)
-      + @second.text_steps(source, second),
+    steps: @first.text_steps(Source.empty(@first.vocabulary), first, @format)
+      + @second.text_steps(source, second, @format),
   }
 }
 

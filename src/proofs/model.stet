@@ -2,21 +2,21 @@
 // whose result is optional gives none if its calls panic, which `can_code` rules out.
 part of model
 
-pub spec fn Model.text_steps(self, source: Source, text: [u8]) -> List<Step> {
-  (some(predictor), some(all)) = (started(source), known_tokens(text)) else return []
+pub spec fn Model.text_steps(self, source: Source, text: [u8], format: Format) -> List<Step> {
+  (some(predictor), some(all)) = (started(source), known_tokens(text, format)) else return []
   @steps_from(predictor, source, all)
 }
 
-pub spec fn Model.can_code(self, source: Source, text: [u8]) -> Bool {
+pub spec fn Model.can_code(self, source: Source, text: [u8], format: Format) -> Bool {
   source.is_for(@vocabulary)
     and started(source) is some(predictor)
-    and known_tokens(text) is some(all)
+    and known_tokens(text, format) is some(all)
     and @can_code_from(predictor, source, all)
 }
 
 // Whether these steps start with a text.
-pub spec fn Model.reads(self, ahead: [Step], source: Source, text: [u8]) -> Bool {
-  @can_code(source, text) and @text_steps(source, text).is_prefix_of(ahead)
+pub spec fn Model.reads(self, ahead: [Step], source: Source, text: [u8], format: Format) -> Bool {
+  @can_code(source, text, format) and @text_steps(source, text, format).is_prefix_of(ahead)
 }
 
 fn started(source: Source) -> Predictor? {
@@ -25,7 +25,7 @@ fn started(source: Source) -> Predictor? {
   predictor
 }
 
-fn known_tokens(text: [u8]) -> List<[u8]>? { tokens.split(text) }
+fn known_tokens(text: [u8], format: Format) -> List<[u8]>? { tokens.split(text, format) }
 
 // ## The rest of a text's tokens, and its end
 
