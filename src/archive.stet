@@ -104,7 +104,7 @@ fn read_section(edit reader: cursor.Cursor) -> [u8] {
 }
 
 // Cuts the rest of the file into records, by the sizes in the index.
-fn cut_records(index: [u8], bytes: [u8]) -> List<[u8]> {
+pub fn cut_records(index: [u8], bytes: [u8]) -> List<[u8]> {
   from bytes
   claim every written: List<[u8]> {
     if is_index(index, written) and bytes == written.flat_map(each => each) {
@@ -139,7 +139,7 @@ fn cut_records(index: [u8], bytes: [u8]) -> List<[u8]> {
   records
 }
 
-fn index_of(records: [[u8]]) -> List<u8> {
+pub fn index_of(records: [[u8]]) -> List<u8> {
   claim is_index(result, records)
 
   var index = Encoder(), counts = Series(), sizes = Series()
