@@ -1,0 +1,90 @@
+// What `diff` and `apply` do, from bytes to bytes.
+import ./archive
+import ./changes { Changes }
+import ./codec { Codec }
+import ./comparison { Counts }
+import ./corpus { Corpus, Pair }
+import ./packer { FailedCheck }
+import ./range { Damaged }
+import ./update { DamagedUpdate, Kind, Update, fingerprint }
+
+// The packed file is the update's result, and not its starting point.
+pub data AlreadyApplied {}
+
+// The packed file is neither.
+pub data DifferentFile {}
+
+// An update's file, and the size of the packed file that it makes.
+pub data Offer { kind: Kind, bytes: List<u8>, result_size: Size }
+
+// The same new text, as each kind of update.
+pub data Diff { counts: Counts, changes: Offer, whole: Offer }
+
+// The one to write. On a tie it's the changes.
+pub fn Diff.best(self) -> read Offer {
+  if @changes.bytes.size <= @whole.bytes.size { @changes } else { @whole }
+}
+
+pub fn diff(packed: [u8], input: [u8]) -> Diff {
+  sections = archive.parse(packed)
+  coder = codec.parse(sections.model, sections.format)
+  before = coder.decode(sections.records)
+  after = corpus.parse(input)
+  made = Diff {
+    counts: comparison.count(before, after.pairs),
+    changes: offer_changes(packed, coder, before, after),
+    whole: offer_whole(packed, input),
+  }
+
+  if not updates_to(packed, made.best().bytes, input) { fail FailedCheck {} }
+  made
+}
+
+// Whether the update turns this packed file into one that has the input's pairs.
+pub fn updates_to(packed: [u8], sent: [u8], input: [u8]) -> Bool {
+  packer.unpacks_to(apply(packed, sent), input) catch _ { false }
+}
+
+fn offer_changes(packed: [u8], coder: Codec, before: [Pair], after: Corpus) -> Offer {
+  recipe = comparison.recipe(before, after.pairs)
+  added = coder.encode(recipe.added)
+  made = Changes {
+    ends_with_newline: after.ends_with_newline,
+    runs: recipe.runs,
+    added: added.map(record => record[..]),
+  }
+
+  updated = made.apply(archive.parse(packed)) catch Damaged(_) { fail FailedCheck {} }
+  offer(:changes, made.bytes(), packed, updated)
+}
+
+fn offer_whole(packed: [u8], input: [u8]) -> Offer {
+  fresh = packer.pack(input).best().bytes
+  offer(:whole, fresh, packed, fresh)
+}
+
+fn offer(kind: Kind, body: [u8], packed: [u8], updated: [u8]) -> Offer {
+  bytes = Update { start: fingerprint(packed), end: fingerprint(updated), kind, body }.bytes()
+  Offer { kind, bytes, result_size: updated.size }
+}
+
+// It never reads the model or decodes a pair, so it's quick on seat hardware.
+pub fn apply(packed: [u8], sent: [u8]) -> List<u8> {
+  sections = archive.parse(packed)
+  Update { start, end, kind, body } = update.parse(sent)
+
+  // The start comes first, since an update that changes nothing has it as its result too.
+  on_board = fingerprint(packed)
+  if on_board != start {
+    if on_board == end { fail AlreadyApplied {} }
+    fail DifferentFile {}
+  }
+
+  updated = match kind {
+    :changes => changes.parse(body).apply(sections) catch Damaged(_) { fail DamagedUpdate {} }
+    :whole => body.list()
+  }
+
+  if fingerprint(updated) != end { fail DamagedUpdate {} }
+  updated
+}

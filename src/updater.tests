@@ -1,0 +1,162 @@
+import crc
+import ./archive { Archive, NotAnArchive }
+import ./formats { Format }
+import ./samples
+import ./update { NotAnUpdate }
+
+fn pack(input: [u8]) -> List<u8> { packer.pack(input).best().bytes }
+
+fn Diff.of_kind(self, kind: Kind) -> read Offer {
+  match kind {
+    :changes => @changes
+    :whole => @whole
+  }
+}
+
+// There are few lines, so that weeks share them and they repeat.
+table Line | bytes: List<u8> {
+  tea      | "Tea\tشاي".bytes
+  vowelled | "Tea\tشَايٌ".bytes
+  carriage | "Tea\tشاي\r".bytes
+  flight   | "Flight QR7\tالرحلة \u{200e}QR7".bytes
+  juice    | "Juice 1,250ml\tعصير ١٢٥٠ مل".bytes
+  blank    | "\t".bytes
+  not_utf8 | [0xff, 0, '\t', '\t', 0xd8]
+}
+
+data Week { lines: List<Line>, ends_with_newline: Bool }
+
+fn Week.text(self) -> List<u8> {
+  var text = @lines.flat_map(line => line.bytes + ['\n'])
+  if not @ends_with_newline { _ = text.pop() }
+  text
+}
+
+type Updates = List<(Week, Kind)> where it.size <= 4
+
+test "after any updates of either kind, the latest text comes back, whole or a pair at a time" (
+  first: Week,
+  updates: Updates,
+) {
+  var packed = pack(first.text()), lines = first.lines
+  for (week, kind) in updates {
+    made = diff(packed, week.text())
+    kept = week.lines.count(line => lines.has(line))
+    dropped = lines.count(line => not week.lines.has(line))
+    expect made.counts == Counts { kept, new: week.lines.size - kept, dropped }
+
+    packed = apply(packed, made.of_kind(kind).bytes)
+    lines = week.lines
+    expect packed.size == made.of_kind(kind).result_size
+    expect packer.unpack(packed) == week.text()
+    sections = archive.parse(packed)
+    for at, line in lines {
+      alone = Archive { ..sections, records: [sections.records[at]] }.bytes()
+      expect packer.get(alone, [1]) == line.bytes + ['\n']
+    }
+  }
+}
+
+test "an update that changes nothing is small, and gives the old file" (week: Week) {
+  packed = pack(week.text())
+  sent = diff(packed, week.text()).best().bytes
+  expect sent.size <= 64
+  expect apply(packed, sent) == packed
+}
+
+test "a whole update gives what pack writes, and is written when it's the smaller" {
+  (packed, input) = (pack("Tea\tشاي\n"), samples.file_of(samples.pairs(100)))
+  best = diff(packed, input).best()
+  expect best.kind == :whole
+  expect apply(packed, best.bytes) == pack(input)
+  expect best.bytes.size <= pack(input).size + 64
+}
+
+test "on a tie the changes are written" {
+  (whole_size, kind) = each((9, Kind.whole), (10, Kind.changes), (11, Kind.changes))
+  made = Diff {
+    counts: Counts { kept: 0, new: 0, dropped: 0 },
+    changes: Offer { kind: :changes, bytes: List.filled(10, 0), result_size: 99 },
+    whole: Offer { kind: :whole, bytes: List.filled(whole_size, 0), result_size: 1 },
+  }
+
+  expect made.best().kind == kind
+}
+
+const saved_files = embed "../test/saved/"
+
+test "any saved file keeps its model and its format, and its bytes if nothing changes" {
+  set_time_limit(120s)
+  (_, packed) = each(saved_files.filter(file => file.0.ends_with(".ppk")))
+  text = packer.unpack(packed)
+  expect apply(packed, diff(packed, text).best().bytes) == packed
+
+  longer = concat(["Saffron karak QAR1,250\tكَرَك بالزعفران ١٢٥٠\n", text])
+  updated = apply(packed, diff(packed, longer).changes.bytes)
+  (before, after) = (archive.parse(packed), archive.parse(updated))
+  expect (after.format, after.model) == (before.format, before.model)
+  expect packer.unpack(updated) == longer
+}
+
+const menu = "Tea\tشاي\nCoffee\tقهوة\n"
+const next_menu = "Coffee\tقهوة\nJuice\tعصير\n"
+
+test "an update is refused by its own result, and by any other file" {
+  packed = pack(menu)
+  sent = diff(packed, next_menu).of_kind(each(Kind.all)).bytes
+  expect apply(apply(packed, sent), sent) fails AlreadyApplied {}
+
+  sections = archive.parse(packed)
+  same_text = packer.pack(menu).arabic_first.bytes
+  reordered = Archive { ..sections, records: sections.records.reversed() }.bytes()
+  other_ending = Archive { ..sections, ends_with_newline: false }.bytes()
+  other_format = Archive { ..sections, format: Format.ppk1 }.bytes()
+  for other in [same_text, reordered, other_ending, other_format] {
+    expect apply(other, sent) fails DifferentFile {}
+  }
+}
+
+test "damage to the packed file is refused as that, by both commands" {
+  packed = pack(menu)
+  sent = diff(packed, next_menu).of_kind(each(Kind.all)).bytes
+  for at in 4..packed.size {
+    var changed = copy packed
+    changed[at] ^= 0x10
+    for damaged in [changed[..], packed[..at]] {
+      expect apply(damaged, sent) fails Damaged {}
+      expect diff(damaged, next_menu) fails Damaged {}
+    }
+  }
+}
+
+test "neither kind of file passes for the other" {
+  packed = pack(menu)
+  sent = diff(packed, next_menu).of_kind(each(Kind.all)).bytes
+  expect apply(packed, packed) fails NotAnUpdate {}
+  expect apply(sent, sent) fails NotAnArchive {}
+  expect diff(sent, menu) fails NotAnArchive {}
+}
+
+// The checksum stops accidents, so this makes it right again, to reach the code behind it.
+test "a forged body is refused unless its result is the same, with no crash" {
+  packed = pack(menu)
+  sent = diff(packed, next_menu).of_kind(each(Kind.all)).bytes
+  for at in 20..sent.size - 4 {
+    for bit in 0..8 {
+      var forged = copy sent[..sent.size - 4]
+      forged[at] ^= u8(1) << bit
+      forged.put_le32(crc.crc32(0, forged))
+      updated = apply(packed, forged) catch DamagedUpdate(_) { continue }
+      expect updated == apply(packed, sent)
+    }
+  }
+}
+
+test "the check before writing refuses an update that's wrong, damaged or for another file" {
+  packed = pack(menu)
+  sent = diff(packed, next_menu).of_kind(each(Kind.all)).bytes
+  expect updates_to(packed, sent, next_menu)
+  expect not updates_to(packed, sent, next_menu.trim_end())
+  expect not updates_to(packed, sent[..sent.size - 1], next_menu)
+  expect not updates_to(pack(next_menu), sent, next_menu)
+}
