@@ -6,14 +6,18 @@ import ./corpus
 import ./packer
 import ./range
 import ./report
+import ./update
+import ./updater
 
 // Packs pairs of English and Arabic texts, using each language to predict the other.
 data Options { command: Command }
 
 type Command =
-  | pack(pairs: cli.FileOrDash, Pack)              // pack lines of English, a tab and Arabic
-  | unpack(packed: cli.FileOrDash, Unpack)         // restore the whole file
+  | pack(pairs: cli.FileOrDash, Pack)  // pack lines of English, a tab and Arabic
+  | unpack(packed: cli.FileOrDash, Unpack)  // restore the whole file
   | get(packed: cli.FileOrDash, numbers: Numbers)  // print single pairs, counting from 1
+  | diff(packed: cli.FileOrDash, pairs: cli.FileOrDash, Diff)  // make an update to new pairs
+  | apply(packed: cli.FileOrDash, update: cli.FileOrDash, Pack)  // update a packed file
 
 data Pack {
   out: cli.FileOrDash,  // where to write the packed file
@@ -23,13 +27,20 @@ data Unpack {
   out: cli.FileOrDash?,  // where to write the pairs, in place of standard output
 }
 
+data Diff {
+  out: cli.FileOrDash,  // where to write the update
+}
+
 type Numbers = List<Int> where it.size > 0
 
 Options is cli.Cli { command as "COMMAND" }
 Pack is cli.Cli { out as "-o --out FILE" }
 Unpack is cli.Cli { out as "-o --out FILE" }
+Diff is cli.Cli { out as "-o --out FILE" }
 
 data OutputIsInput {}
+
+data InputsShareStream {}
 
 fn run(command: Command) {
   match command {
@@ -42,6 +53,16 @@ fn run(command: Command) {
       write(out, packer.unpack(read_input(packed, out)))
     }
     :get(packed, numbers) => write(none, packer.get(read_input(packed, none), numbers))
+    :diff(packed, pairs, options) => {
+      out = options.out.path()
+      (on_board, input) = read_inputs(packed, pairs, out)
+      diff_to(out, on_board, input)
+    }
+    :apply(packed, sent, options) => {
+      out = options.out.path()
+      (on_board, received) = read_inputs(packed, sent, out)
+      apply_to(out, on_board, received)
+    }
   }
 }
 
@@ -68,6 +89,27 @@ fn pack_to(out: Path?, input: [u8]) {
   packings = packer.pack(input)
   write(out, packings.best().bytes)
   io.print_error(report.text(packings, input.size))
+}
+
+fn diff_to(out: Path?, packed: [u8], input: [u8]) {
+  diff = updater.diff(packed, input)
+  write(out, diff.best().bytes)
+  io.print_error(report.of_diff(diff))
+}
+
+fn apply_to(out: Path?, packed: [u8], sent: [u8]) { write(out, updater.apply(packed, sent)) }
+
+// The first would use up a stream that they shared, and the second would pass for an empty file.
+fn read_inputs(first: cli.FileOrDash, second: cli.FileOrDash, out: Path?) -> (List<u8>, List<u8>) {
+  if first.path() is none and second.path() is none { fail InputsShareStream {} }
+  if file_at(first.path(), "/dev/stdin") is some(one)
+      and one.kind is :pipe | :socket
+      and file_at(second.path(), "/dev/stdin") is some(other)
+      and one.is_same_file(other) {
+    fail InputsShareStream {}
+  }
+
+  (read_input(first, out), read_input(second, out))
 }
 
 fn read_input(input: cli.FileOrDash, out: Path?) -> List<u8> {
@@ -101,6 +143,11 @@ fn main() -> u8 {
         io.report(1, "pairpack: line {e.line_number} has no tab between its English and its Arabic")
       archive.NotAnArchive(_) => io.report(1, "pairpack: that isn't a packed file")
       range.Damaged(_) => io.report(1, "pairpack: the packed file is damaged")
+      update.NotAnUpdate(_) => io.report(1, "pairpack: that isn't an update")
+      update.DamagedUpdate(_) => io.report(1, "pairpack: the update is damaged")
+      updater.AlreadyApplied(_) => io.report(1, "pairpack: the packed file already has this update")
+      updater.DifferentFile(_) =>
+        io.report(1, "pairpack: the update was made from a different packed file")
       packer.NoSuchPair(e) =>
         io.report(1, "pairpack: there's no pair {e.number}: the file has {e.pair_count}")
       packer.FailedCheck(_) => io.report(
@@ -108,6 +155,7 @@ fn main() -> u8 {
         "pairpack: the result didn't unpack to the input, which is a bug. Nothing was written",
       )
       OutputIsInput(_) => io.report(2, "pairpack: the output would overwrite the input")
+      InputsShareStream(_) => io.report(2, "pairpack: both inputs can't come from one stream")
       io.Error(e) => io.report(2, "pairpack: {e}")
     }
   }

@@ -132,3 +132,132 @@ test "a changed byte anywhere makes both commands refuse, and print no text" wit
     }
   })
 }
+
+const first_week = """
+  Tea\tشاي
+  Coffee 250ml\tقَهْوَة ٢٥٠ مل
+  Grilled chicken\tدجاج مشوي
+  Flight QR7\tالرحلة \u{200e}QR7
+  Juice QAR12\tعصير ١٢ ريال
+
+  """
+
+const second_week = """
+  Flight QR7\tالرحلة \u{200e}QR7
+  Tea\tشاي
+  Saffron karak\tكَرَك بالزعفران
+  Coffee 250ml\tقَهْوَة ٢٥٠ مل
+  Juice QAR15\tعصير ١٥ ريال
+  Tea\tشاي
+  """
+
+// Starts with the first week's packed file, and the update to the second week.
+fn with_update(scene: fn()) {
+  scenarios.run(
+    main,
+    autostart: false,
+    files: [("week1.tsv", first_week), ("week2.tsv", second_week)],
+    () => {
+      expect run_command("pack week1.tsv -o week1.ppk").exit_code == 0
+      expect run_command("diff week1.ppk week2.tsv -o week2.update").exit_code == 0
+      scene()
+    },
+  )
+}
+
+fn bytes_in(name: Str) -> List<u8> { read_file_bytes(name) else panic("a file is missing") }
+
+test "an update gives the new text, whole or a pair at a time" with scenarios {
+  with_update(() => {
+    expect run_command("apply week1.ppk week2.update -o week2.ppk") == CommandResult {}
+    expect run_command("unpack week2.ppk") == CommandResult { stdout: second_week }
+    expect run_command("get week2.ppk 6 3 1") == CommandResult {
+      stdout: "Tea\tشاي\nSaffron karak\tكَرَك بالزعفران\nFlight QR7\tالرحلة \u{200e}QR7\n",
+    }
+  })
+}
+
+test "diff reports its counts, and the sizes of the real files" with scenarios {
+  with_update(() => {
+    expect run_command("apply week1.ppk week2.update -o week2.ppk").exit_code == 0
+    expect run_command("pack week2.tsv -o fresh.ppk").exit_code == 0
+    expect run_command("diff week1.ppk week2.tsv -o again") == CommandResult {
+      stderr: """
+        6 pairs: 4 kept, 2 new, 2 dropped
+        Update: {bytes_in("again").size} bytes, as changes
+        File after it: {bytes_in("week2.ppk").size} bytes
+        Packed afresh: {bytes_in("fresh.ppk").size} bytes
+
+        """,
+    }
+  })
+}
+
+test "an update is refused the second time, and by a file that differs in one price"
+    with scenarios {
+  with_update(() => {
+    expect run_command("apply week1.ppk week2.update -o week2.ppk").exit_code == 0
+    expect run_command("apply week2.ppk week2.update -o -")
+      == refusal(1, "the packed file already has this update")
+
+    write_file("other.tsv", first_week.replace("QAR12", "QAR13").replace("١٢", "١٣"))
+    expect run_command("pack other.tsv -o other.ppk").exit_code == 0
+    expect run_command("apply other.ppk week2.update -o -")
+      == refusal(1, "the update was made from a different packed file")
+  })
+}
+
+test "either input of diff or apply can be standard input" with scenarios {
+  with_update(() => {
+    (command, second) = each(("diff", "week2.tsv"), ("apply", "week2.update"))
+    expect run_command("{command} week1.ppk {second} -o named").exit_code == 0
+    expect run_command("{command} - {second} -o one", input: bytes_in("week1.ppk")).exit_code == 0
+    expect run_command("{command} week1.ppk - -o other", input: bytes_in(second)).exit_code == 0
+    expect bytes_in("one") == bytes_in("named") and bytes_in("other") == bytes_in("named")
+  })
+}
+
+test "each mistake with an update has its message and its exit code, and writes nothing"
+    with scenarios {
+  with_update(() => {
+    write_file("cut.ppk", bytes_in("week1.ppk")[..40])
+    write_file("cut.update", bytes_in("week2.update")[..40])
+    not_packed = refusal(1, "that isn't a packed file")
+    expect run_command("diff week1.ppk - -o new", input: "a\tb\nc\n")
+      == refusal(1, "line 2 has no tab between its English and its Arabic")
+    expect run_command("diff cut.ppk week2.tsv -o new") == refusal(1, "the packed file is damaged")
+    expect run_command("apply cut.ppk week2.update -o new")
+      == refusal(1, "the packed file is damaged")
+    expect run_command("apply week1.ppk cut.update -o new") == refusal(1, "the update is damaged")
+    expect run_command("apply week1.ppk week1.ppk -o new") == refusal(1, "that isn't an update")
+    expect run_command("apply week2.update week1.ppk -o new") == not_packed
+    expect run_command("diff week2.update week2.tsv -o new") == not_packed
+    expect run_command("unpack week2.update -o new") == not_packed
+    expect run_command("get week2.update 1") == not_packed
+    expect read_file_bytes("new") is none
+  })
+}
+
+test "diff and apply need an output that's neither input, and two inputs" with scenarios {
+  with_update(() => {
+    (command, second) = each(("diff", "week2.tsv"), ("apply", "week2.update"))
+    expect run_command("{command} week1.ppk {second}").exit_code == 2
+    expect run_command("{command} - - -o new")
+      == refusal(2, "both inputs can't come from one stream")
+    for input in ["week1.ppk", second] {
+      before = bytes_in(input)
+      expect run_command("{command} week1.ppk {second} -o ./{input}")
+        == refusal(2, "the output would overwrite the input")
+      expect bytes_in(input) == before
+    }
+  })
+}
+
+test "whatever fails, the output of diff or apply is the old one or the new one" with scenarios {
+  with_update(() => {
+    write_file("out", "old")
+    check_all_or_nothing(
+      each("diff week1.ppk week2.tsv -o out", "apply week1.ppk week2.update -o out")
+    )
+  })
+}

@@ -1,4 +1,4 @@
-// What the three commands do, from bytes to bytes.
+// What `pack`, `unpack` and `get` do, from bytes to bytes.
 import parallel
 import ./archive { Archive }
 import ./codec { Codec, Plan }

@@ -1,5 +1,7 @@
-// Tells the user what each plan came to, and what translation saved.
+// Tells the user what each plan came to, and what translation saved, or what an update holds.
 import ./packer { Packing, Packings }
+import ./comparison { Counts }
+import ./updater { Diff }
 
 pub fn text(packings: Packings, input_size: Size) -> Text {
   best = packings.best()
@@ -17,6 +19,18 @@ pub fn text(packings: Packings, input_size: Size) -> Text {
     "Saving over separate coding: {saved.with_commas()} bytes ({percent(saved, separate_size)})"
   )
   report
+}
+
+pub fn of_diff(diff: Diff) -> Text {
+  Counts { kept, new, dropped } = diff.counts
+  pairs = (kept + new).with_noun("pair", "pairs")
+  best = diff.best()
+  """
+    {pairs}: {kept.with_commas()} kept, {new.with_commas()} new, {dropped.with_commas()} dropped
+    Update: {best.bytes.size.with_commas()} bytes, as {best.kind.title}
+    File after it: {best.result_size.with_commas()} bytes
+    Packed afresh: {diff.whole.result_size.with_commas()} bytes
+    """
 }
 
 // The header, the index and the checksum are counted with the pairs, so the columns add up.

@@ -1,4 +1,5 @@
 import ./codec { Plan }
+import ./updater { Offer }
 
 test "the report has each plan's sizes, and the saving of the one that's written" {
   packings = Packings {
@@ -52,4 +53,27 @@ test "each number in the report is the one that it's given as" (sizes: [Sizes; 3
   expect numbers_in(lines[5]) == [saved]
   tenths = lines[5].cut('(').1?.trim_suffix("%)").replace(".", "").to_int() else -1
   expect tenths * totals[0] <= 1000 * saved < (tenths + 1) * totals[0]
+}
+
+fn diff_with(changes_size: Size) -> Diff {
+  Diff {
+    counts: Counts { kept: 5034, new: 1066, dropped: 2000 },
+    changes: Offer { kind: :changes, bytes: List.filled(changes_size, 0), result_size: 23_000 },
+    whole: Offer { kind: :whole, bytes: List.filled(22_025, 0), result_size: 22_000 },
+  }
+}
+
+test "an update's report has the counts, and the sizes for the kind that's written" {
+  expect of_diff(diff_with(1200)) == """
+    6,100 pairs: 5,034 kept, 1,066 new, 2,000 dropped
+    Update: 1,200 bytes, as changes
+    File after it: 23,000 bytes
+    Packed afresh: 22,000 bytes
+    """
+  expect of_diff(diff_with(30_000)) == """
+    6,100 pairs: 5,034 kept, 1,066 new, 2,000 dropped
+    Update: 22,025 bytes, as a whole file
+    File after it: 22,000 bytes
+    Packed afresh: 22,000 bytes
+    """
 }
