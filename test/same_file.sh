@@ -5,6 +5,9 @@ set -eu
 
 printf 'Tea\tشاي\n' > pairs
 "$PROGRAM" pack pairs -o packed 2> report
+printf 'Coffee\tقهوة\n' > next
+"$PROGRAM" diff packed next -o update 2> report
+"$PROGRAM" apply packed update -o updated
 ln -s input input.link
 ln -s other other.link
 failed=0
@@ -36,11 +39,20 @@ for way_in in input input.link input.twin '- < input' '- <> input' '/dev/stdin <
   for way_out in '-o TARGET' '-o TARGET.link' '-o - >> TARGET' '-o /dev/stdout >> TARGET'; do
     check pack pairs packed "$way_in" "$way_out"
     check unpack packed pairs "$way_in" "$way_out"
+    check diff packed update "$way_in next" "$way_out"
+    check diff next update "packed $way_in" "$way_out"
+    check apply packed updated "$way_in update" "$way_out"
+    check apply update updated "packed $way_in" "$way_out"
   done
 done
 
 # The shell empties this file before the program starts, but that mustn't pass for a success.
 if "$PROGRAM" pack input -o - > input 2> report; then echo 'packed an emptied file'; failed=1; fi
+
+# The text would be empty by the time that it was read, and the update would drop every pair.
+code=0
+cat packed | "$PROGRAM" diff - /dev/stdin -o other 2> report || code=$?
+if [ $code != 2 ]; then echo 'read both inputs from one pipe'; failed=1; fi
 
 # One device can be both streams, as a terminal is.
 "$PROGRAM" pack - -o - < /dev/null > /dev/null 2> report
