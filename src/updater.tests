@@ -98,6 +98,21 @@ test "any saved file keeps its model and its format, and its bytes if nothing ch
   expect packer.unpack(updated) == longer
 }
 
+fn saved(path: Str) -> List<u8> {
+  (_, bytes) = saved_files.first_where(file => file.0 == path) else panic("a saved file is missing")
+  bytes
+}
+
+// An aircraft's program may be older or newer than the one that makes its update, and both have to
+// come to the same bytes. Never make these two again.
+test "an update that was made earlier still gives the same file" {
+  pairs = corpus.parse(saved("cabin.tsv")).pairs
+  karak = samples.pair("Saffron karak 250ml", "كرك بالزعفران ٢٥٠ مل")
+  expect packer.unpack(apply(saved("cabin.ppk"), saved("changes.update")))
+    == samples.file_of(pairs[..30] + [karak] + pairs[10..])
+  expect apply(saved("tea.ppk"), saved("whole.update")) == saved("ppk2/cabin.ppk")
+}
+
 const menu = "Tea\tشاي\nCoffee\tقهوة\n"
 const next_menu = "Coffee\tقهوة\nJuice\tعصير\n"
 
