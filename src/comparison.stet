@@ -6,6 +6,10 @@ pub data Counts { kept: Size, new: Size, dropped: Size }
 
 // Where a pair is makes no difference, and repeats count each time.
 pub fn count(before: [Pair], after: [Pair]) -> Counts {
+  claim result.kept == after.count(pair => before.has(pair))
+  claim result.kept + result.new == after.size
+  claim result.dropped == before.count(pair => not after.has(pair))
+
   (had, has) = (Set.of(before), Set.of(after))
   Counts {
     kept: after.count(pair => had.has(pair)),

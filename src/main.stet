@@ -92,12 +92,34 @@ fn pack_to(out: Path?, input: [u8]) {
 }
 
 fn diff_to(out: Path?, packed: [u8], input: [u8]) {
+  // Nothing is written that wouldn't turn the packed file into one that gives the input back.
+  claim before write(to, bytes) { to == out and updater.leads_to(packed, bytes, input) }
+  claim never uses files except [write]
+  claim never uses Stdout except [write]
+  claim if succeeds { write returned _ and report.of_diff returned _ }
+
+  // The update that was written is the smaller of those that the report is made from.
+  claim before report.of_diff(reported) {
+    last write(_, bytes) returned _ and bytes == reported.best().bytes
+  }
+
   diff = updater.diff(packed, input)
   write(out, diff.best().bytes)
   io.print_error(report.of_diff(diff))
 }
 
-fn apply_to(out: Path?, packed: [u8], sent: [u8]) { write(out, updater.apply(packed, sent)) }
+fn apply_to(out: Path?, packed: [u8], sent: [u8]) {
+  // Nothing is written if the update is refused.
+  claim before write(to, bytes) {
+    to == out and updater.apply(packed, sent) returns updated and bytes == updated
+  }
+
+  claim never uses files except [write]
+  claim never uses Stdout except [write]
+  claim if succeeds { write returned _ }
+
+  write(out, updater.apply(packed, sent))
+}
 
 // The first would use up a stream that they shared, and the second would pass for an empty file.
 fn read_inputs(first: cli.FileOrDash, second: cli.FileOrDash, out: Path?) -> (List<u8>, List<u8>) {

@@ -28,7 +28,17 @@ pub data Update { start: u64, end: u64, kind: Kind, body: [u8] }
 // gives every whole file the same one.
 pub fn fingerprint(packed: [u8]) -> u64 { crc.crc64(0, packed) }
 
+// If any one byte of a good update is changed, it's refused.
+pub proof fn damage_is_refused(good: [u8], damaged: [u8], at: Int, byte: u8) {
+  require 0 <= at < good.size, byte != good[at], damaged == good.with_item_at(at, byte)
+  claim if parse(good) succeeds { parse(damaged) fails _ }
+
+  if at < good.size - 4 { crc.crc32_shows_change(0, good[..good.size - 4], at, byte) }
+}
+
 pub fn Update.bytes(self) -> List<u8> {
+  claim result.size <= @body.size + 64
+
   var output = magic.list()
   output.put_le64(@start)
   output.put_le64(@end)
@@ -39,6 +49,11 @@ pub fn Update.bytes(self) -> List<u8> {
 }
 
 pub fn parse(input: [u8]) -> Update fails NotAnUpdate | DamagedUpdate {
+  // Nothing is read from an update whose checksum is wrong.
+  claim if succeeds {
+    input.le32(input.size - 4) == crc.crc32(0, input[..input.size - 4])
+  }
+
   if not input.starts_with(magic) { fail NotAnUpdate {} }
   checked = input[..input.size - 4]
   if input.le32(checked.size) != crc.crc32(0, checked) { fail DamagedUpdate {} }

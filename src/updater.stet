@@ -1,4 +1,5 @@
 // What `diff` and `apply` do, from bytes to bytes.
+import crc
 import ./archive
 import ./changes { Changes }
 import ./codec { Codec }
@@ -22,10 +23,20 @@ pub data Diff { counts: Counts, changes: Offer, whole: Offer }
 
 // The one to write. On a tie it's the changes.
 pub fn Diff.best(self) -> read Offer {
+  claim result == @changes or result == @whole
+  claim result.bytes.size <= min(@changes.bytes.size, @whole.bytes.size)
+  claim if @changes.bytes.size == @whole.bytes.size { result == @changes }
+
   if @changes.bytes.size <= @whole.bytes.size { @changes } else { @whole }
 }
 
 pub fn diff(packed: [u8], input: [u8]) -> Diff {
+  claim if succeeds { leads_to(packed, result.best().bytes, input) }
+  claim if succeeds { result.best().bytes.size <= result.whole.result_size + 64 }
+  claim if succeeds {
+    packer.pack(input) returns fresh and result.whole.result_size == fresh.best().bytes.size
+  }
+
   sections = archive.parse(packed)
   coder = codec.parse(sections.model, sections.format)
   before = coder.decode(sections.records)
@@ -40,8 +51,15 @@ pub fn diff(packed: [u8], input: [u8]) -> Diff {
   made
 }
 
-// Whether the update turns this packed file into one that has the input's pairs.
+// Whether the update turns this packed file into one that `unpack` and `get` give the input from.
+// It asks nothing of where the packed file came from, so it holds for a chain of any length.
+pub spec fn leads_to(packed: [u8], sent: [u8], input: [u8]) -> Bool {
+  apply(packed, sent) returns updated and packer.holds(updated, input)
+}
+
 pub fn updates_to(packed: [u8], sent: [u8], input: [u8]) -> Bool {
+  claim if result { leads_to(packed, sent, input) }
+
   packer.unpacks_to(apply(packed, sent), input) catch _ { false }
 }
 
@@ -68,8 +86,29 @@ fn offer(kind: Kind, body: [u8], packed: [u8], updated: [u8]) -> Offer {
   Offer { kind, bytes, result_size: updated.size }
 }
 
+// An update that works on one file is refused by any other, unless their checksums collide.
+pub proof fn fits_one_file(packed: [u8], other: [u8], sent: [u8]) {
+  claim if apply(packed, sent) succeeds and apply(other, sent) succeeds {
+    crc.crc64(0, other) == crc.crc64(0, packed)
+  }
+}
+
 // It never reads the model or decodes a pair, so it's quick on seat hardware.
 pub fn apply(packed: [u8], sent: [u8]) -> List<u8> {
+  // Nothing comes of a file that's damaged, or of the wrong kind.
+  claim if archive.parse(packed) fails _ or update.parse(sent) fails _ { fails }
+
+  // It takes only the file that the update starts from, and gives only the one that it ends with.
+  claim if archive.parse(packed) succeeds and update.parse(sent) returns given {
+    if fingerprint(packed) == given.start {
+      if succeeds { fingerprint(result) == given.end } else { fails DamagedUpdate }
+    } else if fingerprint(packed) == given.end {
+      fails AlreadyApplied
+    } else {
+      fails DifferentFile
+    }
+  }
+
   sections = archive.parse(packed)
   Update { start, end, kind, body } = update.parse(sent)
 

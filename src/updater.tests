@@ -1,4 +1,3 @@
-import crc
 import ./archive { Archive, NotAnArchive }
 import ./formats { Format }
 import ./samples
