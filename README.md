@@ -22,12 +22,43 @@ The input has a pair on each line: the English, a tab and the Arabic.
     Arabic first        2,937      20,597      23,534
     Saving over separate coding: 19,373 bytes (46.1%)
 
-`-` stands for standard input or output. The exit code is 1 for bad input, a damaged file or a pair
-that isn't there, 2 for a wrong command line or a file that can't be read or written, and 3 if the
-check before writing fails.
+`-` stands for standard input or output. The exit code is 1 for bad input, a damaged file, a refused
+update or a pair that isn't there, 2 for a wrong command line or a file that can't be read or
+written, and 3 if the check before writing fails.
 
 `pack` writes the format PPK2. `get` and `unpack` read that and the earlier PPK1. A program from
 before PPK2 refuses a new file with "that isn't a packed file", so update the readers first.
+
+## Sending only what changed
+`diff` takes the packed file that's on board and the whole new text, and writes an update. The
+aircraft runs `apply`. Run it yourself too, since next week's update starts from its result, and not
+from what `pack` would write. Here are two weeks of updates:
+
+    sh demo/cabin.sh 5100 > tmp/week2.tsv             # 100 more pairs
+    tmp/pairpack diff tmp/cabin.ppk tmp/week2.tsv -o tmp/week2.update
+    tmp/pairpack apply tmp/cabin.ppk tmp/week2.update -o tmp/week2.ppk
+
+    sed 1001,2000d tmp/week2.tsv > tmp/week3.tsv      # 1,000 fewer
+    tmp/pairpack diff tmp/week2.ppk tmp/week3.tsv -o tmp/week3.update
+    tmp/pairpack apply tmp/week2.ppk tmp/week3.update -o tmp/week3.ppk
+    tmp/pairpack unpack tmp/week3.ppk | cmp - tmp/week3.tsv
+
+The second update is 38 bytes. For the first, `diff` reports:
+
+    5,100 pairs: 5,034 kept, 66 new, 0 dropped
+    Update: 438 bytes, as changes
+    File after it: 22,982 bytes
+    Packed afresh: 22,853 bytes
+
+A new line is kept if it's anywhere in the old text, and an old one is dropped if it's nowhere in
+the new. `diff` writes the smaller of two kinds of update, and the first on a tie:
+- **Changes** keep the old file's model, format and first language, and code new pairs with them. The
+  last two lines of the report show what an aging model costs.
+- **A whole file** is what `pack` would write, and 25 bytes more.
+
+`apply` refuses a damaged file, and any packed file but the one that the update was made from. It
+says "already" for the update's own result, and "different" for any other. So an aircraft that has
+missed a week needs both updates, in order. Only one input can be `-`, and the output can't be either.
 
 ## What to expect
 Made-up texts flatter it. On 7,437 real pairs from desktop software (444 KB), the file is 90 KB,
@@ -41,13 +72,18 @@ Everything is held in memory: packing 200,000 pairs (28 MB) takes about a minute
 texts take more: 4,000 pairs of 250 words a side (14 MB) took 2.4 GB. Input that isn't text comes
 back exactly, but grows: random bytes did by 29%. A pair with a million digits a side took 12 s and 0.7 GB.
 
+`diff` also packs the new text afresh, so it takes about the time and memory that `pack` does. With
+one line changed in 200,000 of the demo's pairs, that's 8 s and 1 GB, and `apply` takes 0.02 s.
+
 ## Limits
 - A text can't hold a line feed, and an English text can't hold a tab.
 - "Separate coding" is this same program with a model for each language, and nothing predicted
   across them. So the saving is what translation earns, and not a gain over some other compressor.
 - The model and the pairs are one file, so pairs can't meet the wrong model, or be sent without it.
 - The checksum guards against accidents, and there's no signature. A forged file can show other
-  text, and one of 530 bytes can make `get` use 2 GB.
+  text, and one of 530 bytes can make `get` use 2 GB. A forged update can do such harm too.
+- An update knows its files by their CRC-64. Another file has about one chance in 2^64 of passing for
+  one by accident.
 - One checksum covers the whole file. If one byte is damaged, every pair is refused until the file
   is sent again.
 - Source words more than 24 tokens from where the translation has got to aren't used, so a longer
@@ -66,12 +102,15 @@ back exactly, but grows: random bytes did by 29%. A pair with a million digits a
   it estimates to cost more room in the model than they save in the pairs.
 - The choices are range coded. The file's layout is at the top of src/archive.stet, and its
   versions are in src/formats.stet.
+- An update lists runs of records to copy, from the old file or from those that it carries
+  (`comparison`). Its layout is at the top of src/update.stet and src/changes.stet.
 
 ## What's proved and what's tested
 The proofs are about calls that return. They don't rule out a crash, or running out of memory.
 
 **Checked on every run:** `pack` decodes its result, and compares each pair with the input's. It's
 proved that it writes nothing unless they're the same, and then only to the output that it's given.
+`diff` applies its update, checks the result in the same way, and has the same proof.
 
 **Proved of any file that `pack` writes,** given that check:
 - `unpack` gives the input, byte for byte.
@@ -84,6 +123,17 @@ proved that it writes nothing unless they're the same, and then only to the outp
   report's rows is only tested.
 - If any one byte of it is changed, `get` and `unpack` refuse it. So they do any file whose
   checksum is wrong, but wider damage has about one chance in four billion of leaving that right.
+
+**Proved of updates:**
+- Given its check, any update that `diff` writes turns the old file into one from which `unpack` and
+  `get` give the new text, as above. That holds wherever the old file came from, and so after any
+  number of updates.
+- It's the smaller of the two that were made, and at most 64 bytes larger than what `pack` writes.
+- `apply` writes nothing if either file's checksum is wrong, as it is when any one byte has changed.
+- It writes nothing unless the packed file has the CRC-64 that the update starts from, and the result
+  has the one that it ends with. So one update fits two files only if their CRC-64s are the same.
+- Pairs are counted as kept, new and dropped by the rule above. Giving that count the right pairs,
+  and printing the report, is only tested.
 
 **Proved of the round trip,** with no help from the check:
 - The input's lines come back from their pairs, and only a line with no tab is refused.
@@ -108,6 +158,11 @@ The two files that aren't written aren't checked.
 - That each plan's file really has that language first.
 - That the command line reaches the right function and file, that a file is replaced whole, and that
   the input is never overwritten.
+- That `diff`'s check passes, on generated weeks of text and on every saved file. That changes keep
+  the model and the format, that a whole update gives `pack`'s bytes, and that no change gives the
+  old bytes.
+- How small updates are and how quickly they apply (test/updates.sh), and that an update made earlier
+  still applies.
 - That the predictor matches a plain version.
 - That files packed earlier give the same texts. The proofs are about one version of the program, and
   the checksum covers the packed bytes and not the text. So five files of each format are kept in
@@ -115,5 +170,6 @@ The two files that aren't written aren't checked.
 - That a cut is refused, and that a forged file with a right checksum causes no panic. Such a file
   can decode to other text, and a small one can use up all the memory.
 
-To read the claims, start with `pack_to` in src/main.stet, src/packer.stet, and each `reads_back`.
-The top of src/range.stet says how the coders' proofs fit together, and src/proofs/ has their terms.
+To read the claims, start with `pack_to` in src/main.stet, src/packer.stet, src/updater.stet, and
+each `reads_back`. The top of src/range.stet says how the coders' proofs fit together, and src/proofs/
+has their terms.
