@@ -50,8 +50,10 @@ The second update is 38 bytes. For the first, `diff` reports:
     File after it: 22,982 bytes
     Packed afresh: 22,853 bytes
 
-A new line is kept if it's anywhere in the old text, and an old one is dropped if it's nowhere in
-the new. `diff` writes the smaller of two kinds of update, and the first on a tie:
+A line of the new text is kept if it's anywhere in the old, and is otherwise new. An old line is
+dropped if it's nowhere in the new text. Repeats count each time.
+
+`diff` writes the smaller of two kinds of update, and the first on a tie:
 - **Changes** keep the old file's model, format and first language, and code new pairs with them. The
   last two lines of the report show what an aging model costs.
 - **A whole file** is what `pack` would write, and 25 bytes more.
