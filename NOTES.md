@@ -1,5 +1,15 @@
 # Notes
 
+## Open questions
+An update has no date, only its starting file and its result. Taking a special off the menu can bring
+back an earlier week's very bytes, and then the updates may not show which week is the last. `apply`
+refuses these two cases, since a guess could put an old menu on board (rule 10). Should updates carry
+a week's number?
+- The season ends on the file that it began with. A to B to A has the same updates as B to A to B.
+- The season ends by going back and forth. X to A to B to A to B has the same update twice, so it looks
+  like X to A to B to A with a spare copy. It's the one case where a second copy, under another name,
+  causes a refusal.
+
 ## Rules that must always hold
 1. I get both texts back byte for byte, with their vowel marks and direction marks.
 2. I can decode any pair from the model and that pair's own bytes.
@@ -15,6 +25,9 @@
 10. After any number of updates, I get my latest text back byte for byte, and each pair still decodes
     by itself.
 11. An update is applied only to the very file that it was made from, and never when it's damaged.
+12. The order in which I name the updates never changes the file that's written.
+13. With one update, `apply` takes and refuses just what it did before it took several.
+14. `apply` never stops part way. It writes the finished file or nothing.
 
 ## Other rules
 - A line with no tab, even a blank one, is refused with its number. Either text may be empty.
@@ -30,7 +43,16 @@
 - Names are copied only where they keep their spelling. One in the other alphabet is a word like any
   other, and is learned if it recurs.
 - An update that changes nothing has its starting point as its result, so it can be applied again and
-  again. It's never refused as applied already.
-- Damage to either file is reported ahead of "already" and "different".
-- Only an update's own result counts as "already". A file from a later week is "different".
-- One pipe can't be both inputs, even under two names, such as `-` and /dev/stdin.
+  again. It's never refused as applied already: where the packed file is the latest and has such an
+  update, it's written again, even if the other updates are passed over.
+- Damage to any file is reported ahead of "already" and "different". The packed file is looked at
+  first, and then the updates as they're named.
+- With one update, only its own result counts as "already". A file from a later week is "different",
+  unless the updates in between are named too.
+- One pipe can't be two inputs, even under two names, such as `-` and /dev/stdin.
+- Updates that part ways from the packed file, or after it, are refused as "different" unless they all
+  meet again. So one that covers two weeks can sit beside the two weekly ones.
+- Where the last updates go round in a circle, the latest file is the one that more of them lead to
+  than start from. So X to A to B to A ends at A, even for an aircraft that has B. If that doesn't
+  single one out, or counting copies would undo it, `apply` says that it can't tell which are applied
+  "already".
