@@ -1,0 +1,54 @@
+// Finds which file a season's updates end with. They have no dates, so it goes by how their
+// fingerprints join up. That isn't always a line: a week may change nothing, or bring back an
+// earlier week's very bytes.
+import graph
+
+// The fingerprints of an update's starting file and of its result.
+pub data Link { start: u64, end: u64 }
+
+pub table Refusal | message: LogLine {
+  stray           | "an update is for a different packed file, or a week is missing"
+  forked          | "the updates part ways, and end with different packed files"
+  circular        | "the updates go in a circle, so it's unclear which are applied already"
+  up_to_date      | "the packed file already has all of these updates"
+}
+
+// The fingerprint of the file to write.
+pub fn latest(on_board: u64, links: [Link]) -> u64 fails Refusal {
+  require not links.is_empty()
+
+  (earlier, later) = (leading_to(on_board, links), following(on_board, links))
+  if links.any(link => not earlier.has(link.end) and not later.has(link.start)) {
+    fail Refusal.stray
+  }
+
+  [last] = last_files(links) else fail Refusal.circular
+
+  // An update that changes nothing can be applied again and again.
+  if last == on_board and not links.has(Link { start: last, end: last }) { fail Refusal.up_to_date }
+  last
+}
+
+// The files that every update leads to. If there are several, they also lead to each other.
+fn last_files(links: [Link]) -> List<u64> fails Refusal {
+  // No link leaves the first group.
+  groups = graph.strongly_connected_components(
+    links.flat_map(link => [link.start, link.end]),
+    links.map(link => (link.start, link.end)),
+  )
+
+  earlier = leading_to(groups[0][0], links)
+  if links.any(link => not earlier.has(link.end)) { fail Refusal.forked }
+  groups[0]
+}
+
+// This file, and all that the updates can make of it.
+fn following(file: u64, links: [Link]) -> Set<u64> {
+  by_start = links.group_by(link => link.start)
+  graph.reachable([file], start => by_start.get(start)?.map(link => link.end) else [])
+}
+
+// This file, and all that the updates can make it from.
+fn leading_to(file: u64, links: [Link]) -> Set<u64> {
+  following(file, links.map(link => Link { start: link.end, end: link.start }))
+}
