@@ -22,7 +22,8 @@ pub fn latest(on_board: u64, links: [Link]) -> u64 fails Refusal {
     fail Refusal.stray
   }
 
-  [last] = last_files(links) else fail Refusal.circular
+  files = last_files(links)
+  last = if files is [only] { only } else { end_of_circle(files, links) }
 
   // An update that changes nothing can be applied again and again.
   if last == on_board and not links.has(Link { start: last, end: last }) { fail Refusal.up_to_date }
@@ -40,6 +41,27 @@ fn last_files(links: [Link]) -> List<u64> fails Refusal {
   earlier = leading_to(groups[0][0], links)
   if links.any(link => not earlier.has(link.end)) { fail Refusal.forked }
   groups[0]
+}
+
+// A season leaves each file as often as it comes to it, except for the one that it ends with.
+fn end_of_circle(circle: [u64], links: [Link]) -> u64 fails Refusal {
+  without_repeats = net_arrivals(Set.of(links).keys())
+  [last] = circle.filter(file => without_repeats[file] > 0) else fail Refusal.circular
+
+  // A repeat may be a spare copy or another week with the same change, so both have to end there.
+  if net_arrivals(links)[last] <= 0 { fail Refusal.circular }
+  last
+}
+
+// For each file, how many more updates end with it than start from it.
+fn net_arrivals(links: [Link]) -> Map<u64, Int> {
+  var arrivals = Map<u64, Int>()
+  for link in links {
+    arrivals.get_or_insert(link.start, 0) -= 1
+    arrivals.get_or_insert(link.end, 0) += 1
+  }
+
+  arrivals
 }
 
 // This file, and all that the updates can make of it.

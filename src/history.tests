@@ -39,3 +39,61 @@ test "a season can come back to an earlier file, and go on from it" {
   for on_board in "xab".bytes { expect latest(on_board, links) == 'c' }
   expect latest('c', links) fails Refusal.up_to_date
 }
+
+test "a season can end on an earlier file" {
+  links = links_of(each("xa ab ba", "xa ab ba ba", "xa ab ba ab ba", "xa ab ba xa ab ba"))
+  for on_board in "xb".bytes { expect latest(on_board, links) == 'a' }
+  expect latest('a', links) fails Refusal.up_to_date
+}
+
+test "a circle is refused where two seasons with different ends have the same updates" {
+  links = links_of(each("ab ba", "ab ba ac ca", "ab ba ab", "xa ab ba ab"))
+  for on_board in "ab".bytes { expect latest(on_board, links) fails Refusal.circular }
+}
+
+// Every way to go from one of four files to another, or to the same one, for this many weeks.
+fn seasons(week_count: Int) -> List<List<u64>> {
+  if week_count == 0 { return [[0]] }
+  seasons(week_count - 1).flat_map(files => List.filled_by(4, next => files + [u64(next)]))
+}
+
+fn links_between(files: [u64]) -> List<Link> {
+  List.filled_by(files.size - 1, week => Link { start: files[week], end: files[week + 1] })
+}
+
+// The file that the aircraft is left with as the latest, or none if a circle is refused.
+fn settled(on_board: u64, links: [Link]) -> u64? {
+  latest(on_board, links) catch refusal {
+    match refusal {
+      :up_to_date => return on_board
+      :circular => return none
+      :stray | :forked => fail refusal
+    }
+  }
+}
+
+test "from any week of any season, no file but the last passes for the latest" {
+  for files in seasons(each(1..=6)) {
+    (links, last) = (links_between(files), files[files.size - 1])
+    moves = links.filter(link => link.start != link.end)
+    ends_on_new_file = not moves.any(link => link.start == last)
+    is_clear = ends_on_new_file or (last != files[0] and Set.of(moves).size == moves.size)
+    for on_board in Set.of(files) {
+      found = settled(on_board, links)
+      expect found == last or (found is none and not is_clear)
+      expect settled(on_board, links.reversed()) == found
+    }
+  }
+}
+
+test "a second copy changes nothing, unless it could be one more week" {
+  for files in seasons(each(1..=5)) {
+    links = links_between(files)
+    found = settled(files[0], Set.of(links).keys())
+    for spare in links {
+      could_be_next = found == spare.start and spare.start != spare.end
+      expect settled(files[0], Set.of(links).keys() + [spare])
+        == if could_be_next { none } else { found }
+    }
+  }
+}
