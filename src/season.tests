@@ -1,0 +1,132 @@
+import crc
+import random
+import ./archive { NotAnArchive }
+import ./history { Refusal }
+import ./packer
+import ./range { Damaged }
+import ./update { Kind }
+import ./updater { AlreadyApplied, DifferentFile }
+
+const menu = "Tea\tشاي\nCoffee\tقهوة\n"
+const dates = "Dates\tتمر\n"
+const juice = "Juice\tعصير\n"
+
+// Each week's packed file, as applying the updates one at a time makes it.
+data Season { files: List<List<u8>>, updates: List<Sent> = [] }
+
+fn Season.new(text: Str) -> Season { Season { files: [packer.pack(text).best().bytes] } }
+
+fn Season.latest(self) -> List<u8> { @files[@files.size - 1] }
+
+fn Season.add(edit self, text: Str, kind: Kind = :changes) {
+  made = updater.diff(@latest(), text)
+  bytes = if kind == :changes { made.changes.bytes } else { made.whole.bytes }
+  @files.push(updater.apply(@latest(), bytes))
+  @updates.push(Sent { bytes, name: "week{@files.size}" })
+}
+
+fn three_weeks(kind: Kind = :changes) -> Season {
+  var season = Season(menu)
+  season.add(menu + dates, kind)
+  season.add(menu + dates + juice, kind)
+  season
+}
+
+data Week { kind: Kind, changes_nothing: Bool, has_copy: Bool }
+
+type Weeks = List<Week> where it.size <= 4
+
+test "any week's file catches up to the bytes that one update at a time gives" (
+  weeks: Weeks,
+  seed: u64,
+) {
+  var season = Season(menu), text = "{menu}", copies = List<Sent>()
+  for at, week in weeks {
+    if not week.changes_nothing { text.add("Flight QR{at}\tالرحلة QR{at}\n") }
+    season.add(text, week.kind)
+    if week.has_copy { copies.push(Sent { ..season.updates[at], name: "copy{at}" }) }
+  }
+
+  season.add(dates)
+  var stick = season.updates + copies, rng = random.new(seed)
+  for on_board in season.files[..season.files.size - 1] {
+    rng.shuffle(edit stick)
+    expect catch_up(on_board, stick) == season.latest()
+  }
+}
+
+test "a special that comes and goes is followed, even if its update is named twice" {
+  var season = three_weeks()
+  season.add(menu + dates)
+  expect season.latest() == season.files[1]
+  for on_board in [season.files[0], season.files[2]] {
+    expect catch_up(on_board, season.updates) == season.latest()
+    expect catch_up(on_board, season.updates + [season.updates[1]]) == season.latest()
+  }
+
+  expect catch_up(season.latest(), season.updates) fails Refusal.up_to_date
+}
+
+test "a special that comes back isn't taken off again" {
+  var season = three_weeks()
+  season.add(menu + dates)
+  season.add(menu + dates + juice)
+  expect season.updates[3].bytes == season.updates[1].bytes
+  expect catch_up(season.latest(), season.updates) fails Refusal.circular
+
+  season.add(juice)
+  expect catch_up(season.files[2], season.updates) == season.latest()
+}
+
+test "one update is taken and refused alike with a copy and without" {
+  Season { files, updates } = three_weeks(each(Kind.all))
+  (once, twice) = (updates[..1], [updates[0], Sent { ..updates[0], name: "copy" }])
+  expect catch_up(files[0], once) == files[1] and catch_up(files[0], twice) == files[1]
+  expect catch_up(files[1], once) fails AlreadyApplied {}
+  expect catch_up(files[1], twice) fails Refusal.up_to_date
+  expect catch_up(files[2], once) fails DifferentFile {}
+  expect catch_up(files[2], twice) fails Refusal.stray
+}
+
+test "a bad update is named ahead of any other refusal, but after a bad packed file" {
+  Season { files, updates } = three_weeks()
+  (bytes, flaw) = each((updates[0].bytes[..30], Flaw.damaged), (files[0][..], Flaw.wrong_kind))
+  bad = Sent { bytes, name: "bad" }
+  for stick in [
+    [bad].list(),
+    updates + [bad],
+    [bad, updates[1], Sent { bytes: [], name: "next" }],
+  ] {
+    for on_board in files + [Season(juice).latest()] {
+      expect catch_up(on_board, stick) fails BadUpdate { name: "bad", flaw }
+    }
+
+    expect catch_up(files[0][..20], stick) fails Damaged {}
+    expect catch_up(updates[0].bytes, stick) fails NotAnArchive {}
+  }
+}
+
+test "a bad body under a right checksum is named too, even beside a good copy or a stray update" {
+  Season { files, updates } = three_weeks(each(Kind.all))
+  var bytes = copy updates[1].bytes[..updates[1].bytes.size - 5]
+  bytes.put_le32(crc.crc32(0, bytes))
+
+  var other_fleet = Season(juice)
+  other_fleet.add(dates)
+  for extra in [updates[0], updates[1], other_fleet.updates[0]] {
+    expect catch_up(files[0], [extra, updates[0], Sent { bytes, name: "forged" }]) fails BadUpdate {
+      name: "forged",
+      flaw: :damaged,
+    }
+  }
+}
+
+const saved_start: [u8] = embed "../test/saved/cabin.ppk"
+const saved_update: [u8] = embed "../test/saved/changes.update"
+
+test "an update that was sent earlier joins up with a new one" {
+  var season = Season { files: [updater.apply(saved_start, saved_update)] }
+  season.add(menu)
+  stick = season.updates + [Sent { bytes: saved_update, name: "saved" }]
+  expect catch_up(saved_start, stick) == season.latest()
+}
