@@ -56,3 +56,5 @@ a week's number?
   than start from. So X to A to B to A ends at A, even for an aircraft that has B. If that doesn't
   single one out, or counting copies would undo it, `apply` says that it can't tell which are applied
   "already".
+- A bad update's name is printed without quotes. Only control characters, direction marks and bytes that
+  aren't UTF-8 are escaped, so that a name on the stick can't garble the terminal.

@@ -1,12 +1,14 @@
 // pairpack: packs pairs of English and Arabic texts. Only this file touches files or streams.
 import cli
 import io
+import system
 import ./archive
 import ./corpus
+import ./history
 import ./packer
 import ./range
 import ./report
-import ./update
+import ./season { Sent }
 import ./updater
 
 // Packs pairs of English and Arabic texts, using each language to predict the other.
@@ -17,7 +19,7 @@ type Command =
   | unpack(packed: cli.FileOrDash, Unpack)  // restore the whole file
   | get(packed: cli.FileOrDash, numbers: Numbers)  // print single pairs, counting from 1
   | diff(packed: cli.FileOrDash, pairs: cli.FileOrDash, Diff)  // make an update to new pairs
-  | apply(packed: cli.FileOrDash, update: cli.FileOrDash, Pack)  // update a packed file
+  | apply(packed: cli.FileOrDash, updates: Updates, Pack)  // apply updates, named in any order
 
 data Pack {
   out: cli.FileOrDash,  // where to write the packed file
@@ -32,6 +34,8 @@ data Diff {
 }
 
 type Numbers = List<Int> where it.size > 0
+
+type Updates = List<cli.FileOrDash> where it.size > 0
 
 Options is cli.Cli { command as "COMMAND" }
 Pack is cli.Cli { out as "-o --out FILE" }
@@ -55,12 +59,14 @@ fn run(command: Command) {
     :get(packed, numbers) => write(none, packer.get(read_input(packed, none), numbers))
     :diff(packed, pairs, options) => {
       out = options.out.path()
-      (on_board, input) = read_inputs(packed, pairs, out)
-      diff_to(out, on_board, input)
+      refuse_shared_stream([packed, pairs])
+      diff_to(out, read_input(packed, out), read_input(pairs, out))
     }
-    :apply(packed, sent, options) => {
+    :apply(packed, updates, options) => {
       out = options.out.path()
-      (on_board, received) = read_inputs(packed, sent, out)
+      refuse_shared_stream([packed] + updates)
+      on_board = read_input(packed, out)
+      received = updates.map(file => Sent { bytes: read_input(file, out), name: file.text() })
       apply_to(out, on_board, received)
     }
   }
@@ -108,30 +114,30 @@ fn diff_to(out: Path?, packed: [u8], input: [u8]) {
   io.print_error(report.of_diff(diff))
 }
 
-fn apply_to(out: Path?, packed: [u8], sent: [u8]) {
-  // Nothing is written if the update is refused.
+fn apply_to(out: Path?, packed: [u8], updates: [Sent]) {
+  // Nothing is written if the updates are refused, and no file from part way through them.
   claim before write(to, bytes) {
-    to == out and updater.apply(packed, sent) returns updated and bytes == updated
+    to == out and season.catch_up(packed, updates) returns updated and bytes == updated
   }
 
   claim never uses files except [write]
   claim never uses Stdout except [write]
   claim if succeeds { write returned _ }
 
-  write(out, updater.apply(packed, sent))
+  write(out, season.catch_up(packed, updates))
 }
 
 // The first would use up a stream that they shared, and the second would pass for an empty file.
-fn read_inputs(first: cli.FileOrDash, second: cli.FileOrDash, out: Path?) -> (List<u8>, List<u8>) {
-  if first.path() is none and second.path() is none { fail InputsShareStream {} }
-  if file_at(first.path(), "/dev/stdin") is some(one)
-      and one.kind is :pipe | :socket
-      and file_at(second.path(), "/dev/stdin") is some(other)
-      and one.is_same_file(other) {
-    fail InputsShareStream {}
+fn refuse_shared_stream(inputs: [cli.FileOrDash]) {
+  if inputs.count(input => input.path() is none) > 1 { fail InputsShareStream {} }
+  for at, first in inputs {
+    if file_at(first.path(), "/dev/stdin") is some(one) and one.kind is :pipe | :socket {
+      for second in inputs[at + 1..] {
+        other = file_at(second.path(), "/dev/stdin") else continue
+        if one.is_same_file(other) { fail InputsShareStream {} }
+      }
+    }
   }
-
-  (read_input(first, out), read_input(second, out))
 }
 
 fn read_input(input: cli.FileOrDash, out: Path?) -> List<u8> {
@@ -165,8 +171,9 @@ fn main() -> u8 {
         io.report(1, "pairpack: line {e.line_number} has no tab between its English and its Arabic")
       archive.NotAnArchive(_) => io.report(1, "pairpack: that isn't a packed file")
       range.Damaged(_) => io.report(1, "pairpack: the packed file is damaged")
-      update.NotAnUpdate(_) => io.report(1, "pairpack: that isn't an update")
-      update.DamagedUpdate(_) => io.report(1, "pairpack: the update is damaged")
+      season.BadUpdate(e) =>
+        io.report(1, "pairpack: {system.unquoted_line(e.name)}: {e.flaw.message}")
+      history.Refusal(refusal) => io.report(1, "pairpack: {refusal.message}")
       updater.AlreadyApplied(_) => io.report(1, "pairpack: the packed file already has this update")
       updater.DifferentFile(_) =>
         io.report(1, "pairpack: the update was made from a different packed file")

@@ -228,8 +228,10 @@ test "each mistake with an update has its message and its exit code, and writes 
     expect run_command("diff cut.ppk week2.tsv -o new") == refusal(1, "the packed file is damaged")
     expect run_command("apply cut.ppk week2.update -o new")
       == refusal(1, "the packed file is damaged")
-    expect run_command("apply week1.ppk cut.update -o new") == refusal(1, "the update is damaged")
-    expect run_command("apply week1.ppk week1.ppk -o new") == refusal(1, "that isn't an update")
+    expect run_command("apply week1.ppk cut.update -o new")
+      == refusal(1, "cut.update: the update is damaged")
+    expect run_command("apply week1.ppk week1.ppk -o new")
+      == refusal(1, "week1.ppk: that isn't an update")
     expect run_command("apply week2.update week1.ppk -o new") == not_packed
     expect run_command("diff week2.update week2.tsv -o new") == not_packed
     expect run_command("unpack week2.update -o new") == not_packed
@@ -259,5 +261,96 @@ test "whatever fails, the output of diff or apply is the old one or the new one"
     check_all_or_nothing(
       each("diff week1.ppk week2.tsv -o out", "apply week1.ppk week2.update -o out")
     )
+  })
+}
+
+const third_week = """
+  Dates\tتمر
+  Tea\tشاي
+  Lamb machboos\tمجبوس لحم
+  Juice QAR15\tعصير ١٥ ريال
+  Flight QR7\tالرحلة \u{200e}QR7
+
+  """
+
+// Makes an update from a packed file to a text, and applies it by itself.
+fn send(packed: Str, text: Str, update: Str, updated: Str) {
+  expect run_command("diff {packed} - -o {update}", input: text).exit_code == 0
+  expect run_command("apply {packed} {update} -o {updated}") == CommandResult {}
+}
+
+// Starts with three weeks' packed files, and the updates between them: lamb and then juice.
+fn with_season(scene: fn()) {
+  drinks = "Tea\tشاي\nCoffee 250ml\tقَهْوَة ٢٥٠ مل\n"
+  with_tool(() => {
+    write_file("week1.tsv", "{drinks}Grilled chicken\tدجاج مشوي\n")
+    expect run_command("pack week1.tsv -o week1.ppk").exit_code == 0
+    send("week1.ppk", "{drinks}Lamb machboos\tمجبوس لحم\nDates\tتمر\n", "lamb", "week2.ppk")
+    send("week2.ppk", third_week, "juice", "week3.ppk")
+    scene()
+  })
+}
+
+test "an aircraft catches up from either week, with the updates in any order" with scenarios {
+  with_season(() => {
+    for packed in ["week1.ppk", "week2.ppk"] {
+      for updates in ["lamb juice", "juice lamb", "juice lamb ./juice lamb", "juice -"] {
+        write_file("new", "old")
+        expect run_command("apply {packed} {updates} -o new", input: bytes_in("lamb"))
+          == CommandResult {}
+        expect bytes_in("new") == bytes_in("week3.ppk")
+      }
+    }
+
+    expect run_command("unpack new") == CommandResult { stdout: third_week }
+    expect run_command("apply week1.ppk lamb lamb -o new") == CommandResult {}
+    expect bytes_in("new") == bytes_in("week2.ppk")
+  })
+}
+
+test "each reason not to catch up has its message, and writes nothing" with scenarios {
+  with_season(() => {
+    send("week3.ppk", "{third_week}Karak\tكرك\n", "karak", "week4.ppk")
+    send("week4.ppk", third_week, "no_karak", "week5.ppk")
+    send("week2.ppk", menu, "draft", "draft.ppk")
+    write_file("لحم", bytes_in("lamb")[..30])
+    for (inputs, message) in [
+      ("week3.ppk juice ./لحم", "./لحم: the update is damaged"),
+      ("week1.ppk lamb juice menu", "menu: that isn't an update"),
+      ("week1.ppk lamb -", "-: that isn't an update"),
+      ("week1.ppk lamb karak", "an update is for a different packed file, or a week is missing"),
+      ("week1.ppk lamb juice draft", "the updates part ways, and end with different packed files"),
+      ("week3.ppk juice lamb", "the packed file already has all of these updates"),
+      (
+        "week4.ppk karak no_karak",
+        "the updates go in a circle, so it's unclear which are applied already",
+      ),
+    ] {
+      expect run_command("apply {inputs} -o -") == refusal(1, message)
+      expect run_command("apply {inputs} -o new") == refusal(1, message)
+    }
+
+    expect read_file_bytes("new") is none
+  })
+}
+
+test "apply needs an update, takes one dash, and keeps its output off every update" with scenarios {
+  with_season(() => {
+    juice = bytes_in("juice")
+    expect run_command("apply week1.ppk -o new").exit_code == 2
+    expect run_command("apply week1.ppk - lamb - -o new")
+      == refusal(2, "both inputs can't come from one stream")
+    expect run_command("apply week1.ppk lamb x -o new")
+      == refusal(2, "\"x\": no such file or folder")
+    expect run_command("apply week1.ppk lamb juice -o ./juice")
+      == refusal(2, "the output would overwrite the input")
+    expect read_file_bytes("new") is none and bytes_in("juice") == juice
+  })
+}
+
+test "whatever fails, catching up leaves the old output or the finished one" with scenarios {
+  with_season(() => {
+    write_file("out", "old")
+    check_all_or_nothing("apply week1.ppk juice lamb -o out")
   })
 }
