@@ -43,6 +43,7 @@ for way_in in input input.link input.twin '- < input' '- <> input' '/dev/stdin <
     check diff next update "packed $way_in" "$way_out"
     check apply packed updated "$way_in update" "$way_out"
     check apply update updated "packed $way_in" "$way_out"
+    check apply update updated "packed update $way_in" "$way_out"
   done
 done
 
@@ -53,6 +54,10 @@ if "$PROGRAM" pack input -o - > input 2> report; then echo 'packed an emptied fi
 code=0
 cat packed | "$PROGRAM" diff - /dev/stdin -o other 2> report || code=$?
 if [ $code != 2 ]; then echo 'read both inputs from one pipe'; failed=1; fi
+
+code=0
+cat update | "$PROGRAM" apply packed - update /dev/stdin -o other 2> report || code=$?
+if [ $code != 2 ]; then echo 'read two updates from one pipe'; failed=1; fi
 
 # One device can be both streams, as a terminal is.
 "$PROGRAM" pack - -o - < /dev/null > /dev/null 2> report
