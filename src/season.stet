@@ -1,4 +1,6 @@
 // What `apply` does with a season's updates, from bytes to bytes.
+part proofs/season
+
 import ./archive
 import ./history { Link }
 import ./update { DamagedUpdate, NotAnUpdate, fingerprint }
@@ -16,9 +18,37 @@ pub table Flaw | message: LogLine {
 
 pub data BadUpdate { name: Text, flaw: Flaw }
 
+// Naming the updates in another order never gives another file.
+pub proof fn order_is_ignored(packed: [u8], updates: [Sent], reordered: [Sent]) {
+  require not updates.is_empty(), is_permutation(updates, reordered)
+  claim if catch_up(packed, updates) returns file and catch_up(packed, reordered) returns other {
+    other == file
+  }
+
+  permutation_sorted(updates.sorted(), reordered.sorted(), (a, b) => a < b)
+}
+
 // Returns the latest packed file.
 pub fn catch_up(packed: [u8], updates: [Sent]) -> List<u8> {
   require not updates.is_empty()
+
+  // Nothing comes of a file that's damaged or of the wrong kind, even one that's passed over.
+  claim if succeeds { are_sound(packed, updates) }
+
+  // One update is taken and refused as it always was.
+  claim if updates.size == 1 {
+    if updater.apply(packed, updates[0].bytes) returns file {
+      succeeds and result == file
+    } else {
+      fails
+    }
+  }
+
+  // Several give what some of them would one at a time, and count only in their sorted order.
+  claim if succeeds and updates.size > 1 { is_made_from(result, packed, updates) }
+  claim if succeeds and updates.size > 1 {
+    follow(packed, updates.sorted()) returns file and result == file
+  }
 
   // One update needs no putting in order, and has its own words for "already" and "different".
   if updates is [only] { return only.apply(packed) }
@@ -32,6 +62,8 @@ pub fn catch_up(packed: [u8], updates: [Sent]) -> List<u8> {
 }
 
 fn follow(packed: [u8], take updates: List<Sent>) -> List<u8> {
+  claim if succeeds { is_made_from(result, packed, old updates) }
+
   // A file that's named twice can't be two weeks' updates.
   updates.dedup()
 
@@ -47,14 +79,26 @@ fn follow(packed: [u8], take updates: List<Sent>) -> List<u8> {
 // Applies each update that follows from the packed file once, to the file that it starts from.
 // Returns the file with the wanted fingerprint, and keeps no other once its updates are applied.
 fn apply_all(packed: [u8], updates: [Sent], wanted: u64?) -> List<u8>? {
-  by_start = updates.group_by(sent => sent.link().start)
+  claim if succeeds and result is some(file) { is_made_from(file, packed, updates) }
+
+  by_start = List.filled_by(updates.size, at => at).group_by(at => updates[at].link().start)
   var waiting: List<List<u8>> = [packed.list()], seen = Set<u64>(), found: List<u8>? = none
+  proof no_updates_yet(packed, updates)
   while waiting.pop() is some(file) {
+    invariant every each in waiting { is_made_from(each, packed, updates) }
+    invariant if found is some(each) { is_made_from(each, packed, updates) }
+
     start = fingerprint(file)
     if seen.has(start) { continue }
     seen.add(start)
     if by_start.get(start) is some(next) {
-      for sent in next { waiting.push_unique(sent.apply(file)) }
+      for at in next {
+        invariant every each in waiting { is_made_from(each, packed, updates) }
+
+        updated = updates[at].apply(file)
+        proof one_more_update(packed, updates, file, updates[at], updated)
+        waiting.push_unique(updated)
+      }
     }
 
     if start == wanted { found = file }
