@@ -83,7 +83,6 @@ fn apply_all(packed: [u8], updates: [Sent], wanted: u64?) -> List<u8>? {
 
   by_start = List.filled_by(updates.size, at => at).group_by(at => updates[at].link().start)
   var waiting: List<List<u8>> = [packed.list()], seen = Set<u64>(), found: List<u8>? = none
-  proof no_updates_yet(packed, updates)
   while waiting.pop() is some(file) {
     invariant every each in waiting { is_made_from(each, packed, updates) }
     invariant if found is some(each) { is_made_from(each, packed, updates) }
@@ -93,8 +92,6 @@ fn apply_all(packed: [u8], updates: [Sent], wanted: u64?) -> List<u8>? {
     seen.add(start)
     if by_start.get(start) is some(next) {
       for at in next {
-        invariant every each in waiting { is_made_from(each, packed, updates) }
-
         updated = updates[at].apply(file)
         proof one_more_update(packed, updates, file, updates[at], updated)
         waiting.push_unique(updated)

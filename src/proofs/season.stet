@@ -32,12 +32,6 @@ spec fn Sent.turns(self, before: [u8], after: [u8]) -> Bool {
   updater.apply(before, @bytes) returns file and file == after
 }
 
-proof fn no_updates_yet(packed: [u8], updates: [Sent]) {
-  claim is_made_from(packed, packed, updates)
-
-  prove Route { steps: [] }.is_within(updates) and Route { steps: [] }.leads(packed, packed)
-}
-
 proof fn one_more_update(packed: [u8], updates: [Sent], before: List<u8>, sent: Sent, after: [u8]) {
   require before.size <= Size.max_items(), updates.has(sent), sent.turns(before, after)
   claim if is_made_from(before, packed, updates) { is_made_from(after, packed, updates) }
