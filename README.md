@@ -58,9 +58,29 @@ dropped if it's nowhere in the new text. Repeats count each time.
   last two lines of the report show what an aging model costs.
 - **A whole file** is what `pack` would write, and 25 bytes more.
 
-`apply` refuses a damaged file, and any packed file but the one that the update was made from. It
-says "already" for the update's own result, and "different" for any other. So an aircraft that has
-missed a week needs both updates, in order. Only one input can be `-`, and the output can't be either.
+Given one update, `apply` refuses a damaged file, and any packed file but the one that the update was
+made from. It says "already" for the update's own result, and "different" for any other. Only one
+input can be `-`, and the output can't be any of them.
+
+## Catching up on missed weeks
+Give `apply` all of the season's updates, in any order. It passes over those that led up to the packed
+file, and applies the rest. Here one aircraft has missed both weeks, and another just the last:
+
+    tmp/pairpack apply tmp/cabin.ppk tmp/week3.update tmp/week2.update -o tmp/first.ppk
+    tmp/pairpack apply tmp/week2.ppk tmp/*.update -o tmp/second.ppk
+    cmp tmp/first.ppk tmp/week3.ppk && cmp tmp/second.ppk tmp/week3.ppk
+
+It writes the finished file or nothing. A refusal exits with 1, and is the first of these that fits:
+- A file is damaged or of the wrong kind, even one that would be passed over. A bad update is named.
+- An update neither leads up to the packed file nor follows from it ("different").
+- The updates part ways and don't meet again, as two drafts for one week do ("different").
+- They go in a circle, and don't show where it ends ("unclear which are applied already").
+- The packed file has had them all ("already").
+
+A circle comes of undoing a change, which can bring back an earlier week's very bytes. It's no trouble
+once the season has moved on to a new file. But if the season ends on the file that it began with, or
+on the repeat of an earlier update, `apply` can't tell which week is the last. Then apply the missed
+updates one at a time. A spare copy of an update does no harm, unless it could be such a repeat.
 
 ## What to expect
 Made-up texts flatter it. On 7,437 real pairs from desktop software (444 KB), the file is 90 KB,
@@ -76,6 +96,7 @@ back exactly, but grows: random bytes did by 29%. A pair with a million digits a
 
 `diff` also packs the new text afresh, so it takes about the time and memory that `pack` does. With
 one line changed in 200,000 of the demo's pairs, that's 8 s and 1 GB, and `apply` takes 0.02 s.
+Catching up on 26 such updates took 0.6 s and 16 MB, and on 50,000 tiny ones, 1 s and 83 MB.
 
 ## Limits
 - A text can't hold a line feed, and an English text can't hold a tab.
@@ -86,6 +107,9 @@ one line changed in 200,000 of the demo's pairs, that's 8 s and 1 GB, and `apply
   text, and one of 530 bytes can make `get` use 2 GB. A forged update can do such harm too.
 - An update knows its files by their CRC-64. Another file has about one chance in 2^64 of passing for
   one by accident.
+- Updates have no dates. If a season ends by going back and forth between files, and the stick also has
+  spare copies of those weeks' updates or lacks a repeated one, `apply` can take the wrong one of those
+  files for the latest. Nor can it tell that the last week's update is missing.
 - One checksum covers the whole file. If one byte is damaged, every pair is refused until the file
   is sent again.
 - Source words more than 24 tokens from where the translation has got to aren't used, so a longer
@@ -106,6 +130,8 @@ one line changed in 200,000 of the demo's pairs, that's 8 s and 1 GB, and `apply
   versions are in src/formats.stet.
 - An update lists runs of records to copy, from the old file or from those that it carries
   (`comparison`). Its layout is at the top of src/update.stet and src/changes.stet.
+- Each update has the fingerprints of its starting file and its result. `history` joins those up to
+  find the latest file, and `season` applies the updates that lead there.
 
 ## What's proved and what's tested
 The proofs are about calls that return. They don't rule out a crash, or running out of memory.
@@ -131,9 +157,15 @@ proved that it writes nothing unless they're the same, and then only to the outp
   `get` give the new text, as above. That holds wherever the old file came from, and so after any
   number of updates.
 - It's the smaller of the two that were made, and at most 64 bytes larger than what `pack` writes.
-- `apply` writes nothing if either file's checksum is wrong, as it is when any one byte has changed.
-- It writes nothing unless the packed file has the CRC-64 that the update starts from, and the result
-  has the one that it ends with. So one update fits two files only if their CRC-64s are the same.
+- `apply` writes nothing if any file's checksum is wrong, as it is when any one byte has changed.
+  That includes an update that would be passed over.
+- An update is applied only to a file with the CRC-64 that it starts from, and gives only one with the
+  CRC-64 that it ends with. So one update fits two files only if their CRC-64s are the same.
+- Whatever `apply` writes is what some of the updates give when they're applied one at a time. That
+  it's the latest such file is only tested.
+- Two orders of the same updates never give different files. That one order is refused only if the
+  other is, is only tested.
+- Given one update, `apply` takes, refuses and writes just what the code for a single update does.
 - Pairs are counted as kept, new and dropped by the rule above. Giving that count the right pairs,
   and printing the report, is only tested.
 
@@ -165,13 +197,15 @@ The two files that aren't written aren't checked.
   old bytes.
 - How small updates are and how quickly they apply (test/updates.sh), and that an update made earlier
   still applies.
-- That the predictor matches a plain version.
+- That `apply` catches up when it should, and which refusal several updates get. Finding the latest
+  file is tried on every season of up to six weeks among four files, and test/season.sh runs a year.
+ a plain version.
 - That files packed earlier give the same texts. The proofs are about one version of the program, and
   the checksum covers the packed bytes and not the text. So five files of each format are kept in
   test/saved, and every Unicode character is held to the kind that each format gives it.
 - That a cut is refused, and that a forged file with a right checksum causes no panic. Such a file
   can decode to other text, and a small one can use up all the memory.
 
-To read the claims, start with `pack_to` in src/main.stet, src/packer.stet, src/updater.stet, and
-each `reads_back`. The top of src/range.stet says how the coders' proofs fit together, and src/proofs/
-has their terms.
+To read the claims, start with `pack_to` in src/main.stet, src/packer.stet, src/updater.stet,
+src/season.stet, and each `reads_back`. The top of src/range.stet says how the coders' proofs fit
+together, and src/proofs/ has their terms.
