@@ -152,22 +152,25 @@ proved that it writes nothing unless they're the same, and then only to the outp
 - If any one byte of it is changed, `get` and `unpack` refuse it. So they do any file whose
   checksum is wrong, but wider damage has about one chance in four billion of leaving that right.
 
-**Proved of updates:**
-- Given its check, any update that `diff` writes turns the old file into one from which `unpack` and
-  `get` give the new text, as above. That holds wherever the old file came from, and so after any
-  number of updates.
-- It's the smaller of the two that were made, and at most 64 bytes larger than what `pack` writes.
-- `apply` writes nothing if any file's checksum is wrong, as it is when any one byte has changed.
-  That includes an update that would be passed over.
-- An update is applied only to a file with the CRC-64 that it starts from, and gives only one with the
-  CRC-64 that it ends with. So one update fits two files only if their CRC-64s are the same.
-- Whatever `apply` writes is what some of the updates give when they're applied one at a time. That
-  it's the latest such file is only tested.
-- Two orders of the same updates never give different files. That one order is refused only if the
-  other is, is only tested.
-- Given one update, `apply` takes, refuses and writes just what the code for a single update does.
+**Proved of any update that `diff` writes,** given its check:
+- `apply` takes the old file and that one update, and makes a file from which `unpack` and `get` give
+  the new text, as above. That holds after any number of updates, if they're applied one at a time.
+- It's the smaller of the two kinds that `diff` made, and at most 64 bytes larger than what `pack`
+  writes.
 - Pairs are counted as kept, new and dropped by the rule above. Giving that count the right pairs,
   and printing the report, is only tested.
+
+**Proved of `apply`,** with one update or several:
+- It writes nothing if any file's checksum is wrong, as it is when any one byte has changed. That
+  includes an update that would be passed over.
+- An update is applied only to a file with the CRC-64 that it starts from, and gives only one with the
+  CRC-64 that it ends with. So one update fits two files only if their CRC-64s are the same.
+- It writes only the packed file unchanged, or what some of the updates make of it, one at a time.
+- If two orders of the same updates both write a file, it's the same file.
+
+With several updates, **it isn't proved that `apply` writes the latest week's file,** or that it refuses
+only when it should. If the season ends on an earlier week's file, it can write an old menu with no
+warning, or refuse a complete set of updates. REVIEWS.md has the cases.
 
 **Proved of the round trip,** with no help from the check:
 - The input's lines come back from their pairs, and only a line with no tab is refused.
@@ -197,9 +200,10 @@ The two files that aren't written aren't checked.
   old bytes.
 - How small updates are and how quickly they apply (test/updates.sh), and that an update made earlier
   still applies.
-- That `apply` catches up when it should, and which refusal several updates get. Finding the latest
-  file is tried on every season of up to six weeks among four files, and test/season.sh runs a year.
- a plain version.
+- That `apply` catches up with the updates in any order, and which refusal it gives. Finding the latest
+  file is tried on every complete season of up to six weeks among four files, though some that end on
+  an earlier week's file are allowed a refusal. test/season.sh runs a year.
+- That the predictor makes the same guesses as a slow, simple version of it.
 - That files packed earlier give the same texts. The proofs are about one version of the program, and
   the checksum covers the packed bytes and not the text. So five files of each format are kept in
   test/saved, and every Unicode character is held to the kind that each format gives it.
