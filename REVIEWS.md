@@ -73,3 +73,64 @@ number. Nothing in the sticks of the first two shows that `apply`'s answer is wr
   date, so a crew or a script could take one that's behind for done.
 - **An aircraft that has had every update isn't told "already" if the last week changed nothing.** After
   `season X A A`, 2.ppk is written again, as NOTES.md says. The file is right.
+
+## 2027-01-07, again, at 161eab2
+Two more bugs, both in `apply`, when the stick also has an update that covers two weeks, and the season
+ends on an earlier week's file. No update is repeated or missing. The code is as it was for the review above.
+
+### What was tried
+All with the built program. Only the first of these found a bug.
+- Every season of up to six changes among five files that has no repeated update and catches up
+  correctly, with each two-week update added in turn (348 sticks). 39 then gave an old menu, and 105
+  were refused as a circle. Neither happened where the season ended on a new file.
+- The programs from before PPK2 and from before this ticket. Their files and updates went through 40
+  seasons, and 1,400 runs of `apply` with one update had the same outcome as before the ticket.
+- 6,681 real pairs, also doubled, swapped, joined into paragraphs and with CR LF. 200,000 made from
+  them, shuffled by an update. 4,000 small odd inputs, to see that the model reads back.
+- Numbers and names in 17 forms, on 200 to 100,000 lines, and lists of up to 40 prices in a pair.
+- `apply` killed at 200 random moments, four at once with one output, and a file replaced during `get`.
+  Closed streams, odd pair numbers, other encodings, and packing on one core.
+
+### Bugs
+Set up as for the review above. NOTES.md allows both sticks: an update "that covers two weeks can sit
+beside the two weekly ones".
+
+**4. A two-week update brings back a special that was taken off, with no warning.**
+
+    season X A B C A; pairpack diff 1.ppk C -o both       # u2 and u3 in one
+    pairpack apply 4.ppk u1 u2 u3 u4 both -o out.ppk
+
+- Right: exit 1 with "already", and write nothing, as without `both`. The aircraft is up to date. One
+  that's behind should get the bytes of 4.ppk, by the ticket and NOTES.md's rule 10.
+- Did: exit 0, and wrote week 3's menu, which still has the tea. So it does from weeks 0, 1 and 2.
+  3.ppk, which is a week behind, is told that it "already has all of these updates".
+- This follows NOTES.md's rule for circles, so two of its rules conflict. `both` has the same bytes as
+  the last update of `season X A B C A C`, so no answer is right for both seasons. NOTES.md's reason for
+  refusing other such sticks is that "a guess could put an old menu on board".
+
+**5. A two-week update stops every aircraft from catching up.**
+
+    season X A B A; pairpack diff 0.ppk B -o both         # u1 and u2 in one
+    pairpack apply 0.ppk u1 u2 u3 both -o out.ppk
+
+- Right: the bytes of 3.ppk. `u1 u2 u3` gives those, and so does `both u3`. None of the ticket's
+  refusals fits, and it's neither of the two endings that README.md warns of.
+- Did: exit 1, "the updates go in a circle, so it's unclear which are applied already", from every week.
+- This too follows the rule for circles. The stick could also be read as X to B to A to B, with u1 as
+  its two-week update, so the owner may prefer the refusal to NOTES.md's promise.
+
+### For the owner to decide
+- **A two-week update locks out an aircraft that has just the first of those weeks,** even with no
+  circle. After `season X A B C; pairpack diff 0.ppk B -o both`, 1.ppk with `u1 u2 u3 both` is told "an
+  update is for a different packed file, or a week is missing". The ticket's second refusal does fit,
+  but NOTES.md says that the update can sit there.
+- **A failed command in a pipe can empty the menu, with exit 0.** An empty input counts as no pairs. So
+  `cat missing.tsv | pairpack diff 1.ppk - -o u` makes an update that drops them all, and
+  `pairpack unpack m.ppk | pairpack pack - -o m.ppk` replaces a damaged m.ppk with an empty one. Both
+  reports do say "0 pairs".
+- **Some spreadsheet exports are misread.** UTF-16LE that ends with a line break is refused for a missing
+  tab, on a line after its last. Without the break it packs, and `get` gives pair 2 with a stray byte in
+  front. Lines that end with CR alone make one pair. README.md doesn't say that the input has to be UTF-8.
+- **Some numbers and names are still paid for twice.** On 2,000 lines, phone numbers save 47%, but 14%
+  where only one text has a space, as in "4023 0000". Persian digits (۴۵) save 3%, and a name that's in
+  capitals on only one side saves nothing. No ticket asks for these.
