@@ -354,3 +354,35 @@ test "whatever fails, catching up leaves the old output or the finished one" wit
     check_all_or_nothing("apply week1.ppk juice lamb -o out")
   })
 }
+
+// Starts with the packed files x, a, b and c, each with one more pair than the last. An update is
+// named for its starting file and its result, so `ba` takes the dates off again.
+fn with_specials(scene: fn()) {
+  x = first_week.replace("Juice QAR12\tعصير ١٢ ريال\n", "")
+  a = "{x}Juice QAR15\tعصير ١٥ ريال\n"
+  b = "{a}Dates\tتمر\n"
+  c = "{b}Karak\tكرك\n"
+  with_tool(() => {
+    expect run_command("pack - -o x", input: x).exit_code == 0
+    for (update, text) in [("xa", a), ("ab", b), ("bc", c)] {
+      send(update[..1], text, update, update[1..])
+    }
+
+    for (update, text) in [("ba", a), ("ca", a), ("xb", b), ("ac", c)] {
+      send(update[..1], text, update, "again")
+      expect bytes_in("again") == bytes_in(update[1..])
+    }
+
+    scene()
+  })
+}
+
+test "updates that end in a circle never put an old menu on board" with scenarios {
+  with_specials(() => {
+    for inputs in ["b xa ab ba ./ab ./xa", "a xa ab bc ca ac", "c xa ab bc ca ac", "x xa ab ba"] {
+      applied = run_command("apply {inputs} -o new")
+      expect applied.exit_code == 1 and applied.stderr.contains("circle")
+      expect read_file_bytes("new") is none
+    }
+  })
+}
