@@ -1,6 +1,8 @@
 // Finds which file a season's updates end with. They have no dates, so it goes by how their
 // fingerprints join up. That isn't always a line: a week may change nothing, or bring back an
 // earlier week's very bytes.
+part proofs/history
+
 import graph
 
 // The fingerprints of an update's starting file and of its result.
@@ -16,6 +18,17 @@ pub table Refusal | message: LogLine {
 // The fingerprint of the file to write.
 pub fn latest(on_board: u64, links: [Link]) -> u64 fails Refusal {
   require not links.is_empty()
+
+  // No file but the last week's passes for the latest, whichever season the updates came from.
+  claim every weeks: List<u64> {
+    if are_whole_season(links, weeks) {
+      if succeeds {
+        result == weeks.last()
+      } else if fails Refusal.up_to_date {
+        on_board == weeks.last()
+      }
+    }
+  }
 
   (earlier, later) = (leading_to(on_board, links), following(on_board, links))
   if links.any(link => not earlier.has(link.end) and not later.has(link.start)) {

@@ -97,3 +97,22 @@ test "a second copy changes nothing, unless it could be one more week" {
     }
   }
 }
+
+test "a spare copy changes neither the latest file nor the refusal, even if a week is missing" {
+  for files in seasons(each(2..=4)) {
+    whole = links_between(files)
+    for links in [whole] + List.filled_by(whole.size, week => whole[..week] + whole[week + 1..]) {
+      for on_board in Set.of(files) {
+        for spare in links {
+          expect outcome(on_board, links + [spare]) == outcome(on_board, links)
+        }
+      }
+    }
+  }
+}
+
+type Outcome = written(u64) | refused(Refusal)
+
+fn outcome(on_board: u64, links: [Link]) -> Outcome {
+  Outcome.written(latest(on_board, links)) catch refusal { :refused(refusal) }
+}

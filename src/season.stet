@@ -35,6 +35,17 @@ pub fn catch_up(packed: [u8], updates: [Sent]) -> List<u8> {
   // Nothing comes of a file that's damaged or of the wrong kind, even one that's passed over.
   claim if succeeds { are_sound(packed, updates) }
 
+  // Given every week's update, it never gives an earlier week's file, or says "already" of one.
+  claim every weeks: List<u64> {
+    if history.are_whole_season(links_of(updates), weeks) {
+      if succeeds {
+        fingerprint(result) == weeks.last()
+      } else if fails history.Refusal.up_to_date or fails updater.AlreadyApplied(_) {
+        fingerprint(packed) == weeks.last()
+      }
+    }
+  }
+
   // One update is taken and refused as it always was.
   claim if updates.size == 1 {
     if updater.apply(packed, updates[0].bytes) returns file {

@@ -5,6 +5,14 @@ spec fn are_sound(packed: [u8], updates: [Sent]) -> Bool {
   archive.parse(packed) succeeds and every sent in updates { update.parse(sent.bytes) succeeds }
 }
 
+spec fn links_of(updates: [Sent]) -> List<Link> {
+  updates.filter_map(sent => if update.parse(sent.bytes) returns given {
+    some(Link { start: given.start, end: given.end })
+  } else {
+    none
+  })
+}
+
 // Whether applying some of these updates to the packed file, one at a time, gives this file.
 spec fn is_made_from(file: [u8], packed: [u8], updates: [Sent]) -> Bool {
   any route: Route { route.is_within(updates) and route.leads(packed, file) }

@@ -1,0 +1,9 @@
+// The terms for the claim about the latest file.
+part of history
+
+// Whether there's an update from each week's file to the next's. Any other has to end with some
+// week's file too, as a spare copy does, or one that covers several weeks.
+pub spec fn are_whole_season(links: [Link], weeks: [u64]) -> Bool {
+  every at in 1..weeks.size { links.has(Link { start: weeks[at - 1], end: weeks[at] }) }
+    and every link in links { weeks.has(link.end) }
+}
