@@ -1,15 +1,5 @@
 # Notes
 
-## Open questions
-An update has no date, only its starting file and its result. Taking a special off the menu can bring
-back an earlier week's very bytes, and then the updates may not show which week is the last. `apply`
-refuses these two cases, since a guess could put an old menu on board (rule 10). Should updates carry
-a week's number?
-- The season ends on the file that it began with. A to B to A has the same updates as B to A to B.
-- The season ends by going back and forth. X to A to B to A to B has the same update twice, so it looks
-  like X to A to B to A with a spare copy. It's the one case where a second copy, under another name,
-  causes a refusal.
-
 ## Rules that must always hold
 1. I get both texts back byte for byte, with their vowel marks and direction marks.
 2. I can decode any pair from the model and that pair's own bytes.
@@ -28,6 +18,9 @@ a week's number?
 12. The order in which I name the updates never changes the file that's written.
 13. With one update, `apply` takes and refuses just what it did before it took several.
 14. `apply` never stops part way. It writes the finished file or nothing.
+15. Given every week's update, with any spare copies and updates that cover several weeks, `apply` never
+    writes an old menu, or says "already" of one.
+16. A spare copy never changes the file that's written, or the kind of refusal.
 
 ## Other rules
 - A line with no tab, even a blank one, is refused with its number. Either text may be empty.
@@ -52,9 +45,5 @@ a week's number?
 - One pipe can't be two inputs, even under two names, such as `-` and /dev/stdin.
 - Updates that part ways from the packed file, or after it, are refused as "different" unless they all
   meet again. So one that covers two weeks can sit beside the two weekly ones.
-- Where the last updates go round in a circle, the latest file is the one that more of them lead to
-  than start from. So X to A to B to A ends at A, even for an aircraft that has B. If that doesn't
-  single one out, or counting copies would undo it, `apply` says that it can't tell which are applied
-  "already".
 - A bad update's name is printed without quotes. Only control characters, direction marks and bytes that
   aren't UTF-8 are escaped, so that a name on the stick can't garble the terminal.

@@ -77,10 +77,22 @@ It writes the finished file or nothing. A refusal exits with 1, and is the first
 - They go in a circle, and don't show where it ends ("unclear which are applied already").
 - The packed file has had them all ("already").
 
-A circle comes of undoing a change, which can bring back an earlier week's very bytes. It's no trouble
-once the season has moved on to a new file. But if the season ends on the file that it began with, or
-on the repeat of an earlier update, `apply` can't tell which week is the last. Then apply the missed
-updates one at a time. A spare copy of an update does no harm, unless it could be such a repeat.
+Copies of an update count as one.
+
+### Getting past a circle
+Taking a special off the menu can bring back an earlier week's very bytes. If a season ends that way,
+as X A B A does, all of its updates lead to each of two or more files. They can't show which week is
+last, so `apply` refuses. An update that changes nothing isn't a circle, and a circle does no harm once
+the season has left it for a new file.
+
+Until then, make one update straight from the aircraft's file to the latest text, and apply it alone:
+
+    tmp/pairpack diff tmp/cabin.ppk tmp/week3.tsv -o tmp/straight
+    tmp/pairpack apply tmp/cabin.ppk tmp/straight -o tmp/third.ppk
+
+That gives the latest text. If the result isn't byte for byte your own latest file, it has another
+model, and that aircraft's next update has to be made from it too. Applying the missed updates one at a
+time, in their order, always gives your own bytes.
 
 ## What to expect
 Made-up texts flatter it. On 7,437 real pairs from desktop software (444 KB), the file is 90 KB,
@@ -107,9 +119,9 @@ Catching up on 26 such updates took 0.6 s and 16 MB, and on 50,000 tiny ones, 1 
   text, and one of 530 bytes can make `get` use 2 GB. A forged update can do such harm too.
 - An update knows its files by their CRC-64. Another file has about one chance in 2^64 of passing for
   one by accident.
-- Updates have no dates. If a season ends by going back and forth between files, and the stick also has
-  spare copies of those weeks' updates or lacks a repeated one, `apply` can take the wrong one of those
-  files for the latest. Nor can it tell that the last week's update is missing.
+- Updates have no week numbers. If a menu comes back and a week is missing, the stick can look like
+  another season, so `apply` may write an old menu or say "already". A B C A without its second update
+  gives B. Nor can `apply` tell that the last week's update is missing.
 - One checksum covers the whole file. If one byte is damaged, every pair is refused until the file
   is sent again.
 - Source words more than 24 tokens from where the translation has got to aren't used, so a longer
@@ -167,10 +179,10 @@ proved that it writes nothing unless they're the same, and then only to the outp
   CRC-64 that it ends with. So one update fits two files only if their CRC-64s are the same.
 - It writes only the packed file unchanged, or what some of the updates make of it, one at a time.
 - If two orders of the same updates both write a file, it's the same file.
+- If it has every week's update, and any others also end with some week's file, it writes only a file
+  with the last week's CRC-64, and says "already" of no other.
 
-With several updates, **it isn't proved that `apply` writes the latest week's file,** or that it refuses
-only when it should. If the season ends on an earlier week's file, it can write an old menu with no
-warning, or refuse a complete set of updates. REVIEWS.md has the cases.
+With several updates, **it isn't proved that `apply` refuses only when it should.**
 
 **Proved of the round trip,** with no help from the check:
 - The input's lines come back from their pairs, and only a line with no tab is refused.
@@ -201,8 +213,8 @@ The two files that aren't written aren't checked.
 - How small updates are and how quickly they apply (test/updates.sh), and that an update made earlier
   still applies.
 - That `apply` catches up with the updates in any order, and which refusal it gives. Finding the latest
-  file is tried on every complete season of up to six weeks among four files, though some that end on
-  an earlier week's file are allowed a refusal. test/season.sh runs a year.
+  file is tried on every complete season of up to six weeks among four files, and with each spare copy
+  on those of up to five. test/season.sh runs a year.
 - That the predictor makes the same guesses as a slow, simple version of it.
 - That files packed earlier give the same texts. The proofs are about one version of the program, and
   the checksum covers the packed bytes and not the text. So five files of each format are kept in

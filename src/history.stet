@@ -35,8 +35,9 @@ pub fn latest(on_board: u64, links: [Link]) -> u64 fails Refusal {
     fail Refusal.stray
   }
 
-  files = last_files(links)
-  last = if files is [only] { only } else { end_of_circle(files, links) }
+  if last_files(links).is_empty() { fail Refusal.forked }
+  last = dead_end(links) else fail Refusal.circular
+  proof season_stops_at(last, links)
 
   // An update that changes nothing can be applied again and again.
   if last == on_board and not links.has(Link { start: last, end: last }) { fail Refusal.up_to_date }
@@ -44,7 +45,7 @@ pub fn latest(on_board: u64, links: [Link]) -> u64 fails Refusal {
 }
 
 // The files that every update leads to. If there are several, they also lead to each other.
-fn last_files(links: [Link]) -> List<u64> fails Refusal {
+fn last_files(links: [Link]) -> List<u64> {
   // No link leaves the first group.
   groups = graph.strongly_connected_components(
     links.flat_map(link => [link.start, link.end]),
@@ -52,29 +53,16 @@ fn last_files(links: [Link]) -> List<u64> fails Refusal {
   )
 
   earlier = leading_to(groups[0][0], links)
-  if links.any(link => not earlier.has(link.end)) { fail Refusal.forked }
-  groups[0]
+  if links.all(link => earlier.has(link.end)) { groups[0] } else { [] }
 }
 
-// A season leaves each file as often as it comes to it, except for the one that it ends with.
-fn end_of_circle(circle: [u64], links: [Link]) -> u64 fails Refusal {
-  without_repeats = net_arrivals(Set.of(links).keys())
-  [last] = circle.filter(file => without_repeats[file] > 0) else fail Refusal.circular
+// A file that some update makes, and that none changes. Counting the updates to and from each file
+// of a circle wouldn't do in its place, since any of them may be a spare or cover several weeks.
+fn dead_end(links: [Link]) -> u64? {
+  claim if result is some(file) { is_dead_end(file, links) }
 
-  // A repeat may be a spare copy or another week with the same change, so both have to end there.
-  if net_arrivals(links)[last] <= 0 { fail Refusal.circular }
-  last
-}
-
-// For each file, how many more updates end with it than start from it.
-fn net_arrivals(links: [Link]) -> Map<u64, Int> {
-  var arrivals = Map<u64, Int>()
-  for link in links {
-    arrivals.get_or_insert(link.start, 0) -= 1
-    arrivals.get_or_insert(link.end, 0) += 1
-  }
-
-  arrivals
+  changed = Set.of(links.filter(link => link.start != link.end).map(link => link.start))
+  links.first_where(link => not changed.has(link.end))?.end
 }
 
 // This file, and all that the updates can make of it.

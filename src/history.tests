@@ -40,10 +40,10 @@ test "a season can come back to an earlier file, and go on from it" {
   expect latest('c', links) fails Refusal.up_to_date
 }
 
-test "a season can end on an earlier file" {
-  links = links_of(each("xa ab ba", "xa ab ba ba", "xa ab ba ab ba", "xa ab ba xa ab ba"))
-  for on_board in "xb".bytes { expect latest(on_board, links) == 'a' }
-  expect latest('a', links) fails Refusal.up_to_date
+test "a season that ends on an earlier file is refused" {
+  links =
+    links_of(each("xa ab ba", "xa ab ba ba", "xa ab ba ab ba", "xa ab ba xa ab ba", "xa ab ba aa"))
+  for on_board in "xab".bytes { expect latest(on_board, links) fails Refusal.circular }
 }
 
 test "a circle is refused where two seasons with different ends have the same updates" {
@@ -77,29 +77,16 @@ test "from any week of any season, no file but the last passes for the latest" {
     (links, last) = (links_between(files), files[files.size - 1])
     moves = links.filter(link => link.start != link.end)
     ends_on_new_file = not moves.any(link => link.start == last)
-    is_clear = ends_on_new_file or (last != files[0] and Set.of(moves).size == moves.size)
     for on_board in Set.of(files) {
       found = settled(on_board, links)
-      expect found == last or (found is none and not is_clear)
+      expect found == if ends_on_new_file { last } else { none }
       expect settled(on_board, links.reversed()) == found
     }
   }
 }
 
-test "a second copy changes nothing, unless it could be one more week" {
-  for files in seasons(each(1..=5)) {
-    links = links_between(files)
-    found = settled(files[0], Set.of(links).keys())
-    for spare in links {
-      could_be_next = found == spare.start and spare.start != spare.end
-      expect settled(files[0], Set.of(links).keys() + [spare])
-        == if could_be_next { none } else { found }
-    }
-  }
-}
-
 test "a spare copy changes neither the latest file nor the refusal, even if a week is missing" {
-  for files in seasons(each(2..=4)) {
+  for files in seasons(each(1..=5)) {
     whole = links_between(files)
     for links in [whole] + List.filled_by(whole.size, week => whole[..week] + whole[week + 1..]) {
       for on_board in Set.of(files) {

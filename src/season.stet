@@ -72,11 +72,17 @@ pub fn catch_up(packed: [u8], updates: [Sent]) -> List<u8> {
   follow(packed, updates.sorted())
 }
 
-fn follow(packed: [u8], take updates: List<Sent>) -> List<u8> {
-  claim if succeeds { is_made_from(result, packed, old updates) }
-
-  // A file that's named twice can't be two weeks' updates.
-  updates.dedup()
+fn follow(packed: [u8], updates: [Sent]) -> List<u8> {
+  claim if succeeds { is_made_from(result, packed, updates) }
+  claim every weeks: List<u64> {
+    if history.are_whole_season(links_of(updates), weeks) {
+      if succeeds {
+        fingerprint(result) == weeks.last()
+      } else if fails history.Refusal.up_to_date or fails updater.AlreadyApplied(_) {
+        fingerprint(packed) == weeks.last()
+      }
+    }
+  }
 
   latest = history.latest(fingerprint(packed), updates.map(sent => sent.link())) catch refusal {
     // Damage is reported first, and some only shows when the update is applied.
@@ -90,13 +96,20 @@ fn follow(packed: [u8], take updates: List<Sent>) -> List<u8> {
 // Applies each update that follows from the packed file once, to the file that it starts from.
 // Returns the file with the wanted fingerprint, and keeps no other once its updates are applied.
 fn apply_all(packed: [u8], updates: [Sent], wanted: u64?) -> List<u8>? {
-  claim if succeeds and result is some(file) { is_made_from(file, packed, updates) }
+  claim if succeeds and result is some(file) {
+    is_made_from(file, packed, updates) and fingerprint(file) == wanted
+  }
 
-  by_start = List.filled_by(updates.size, at => at).group_by(at => updates[at].link().start)
+  claim never fails updater.AlreadyApplied(_)
+
+  links = updates.map(sent => sent.link())
+  by_start = List.filled_by(links.size, at => at).group_by(at => links[at].start)
   var waiting: List<List<u8>> = [packed.list()], seen = Set<u64>(), found: List<u8>? = none
   while waiting.pop() is some(file) {
     invariant every each in waiting { is_made_from(each, packed, updates) }
-    invariant if found is some(each) { is_made_from(each, packed, updates) }
+    invariant if found is some(each) {
+      is_made_from(each, packed, updates) and fingerprint(each) == wanted
+    }
 
     start = fingerprint(file)
     if seen.has(start) { continue }

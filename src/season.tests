@@ -55,16 +55,14 @@ test "any week's file catches up to the bytes that one update at a time gives" (
   }
 }
 
-test "a special that comes and goes is followed, even if its update is named twice" {
+test "a special that comes and goes is a circle, even if its update is named twice" {
   var season = three_weeks()
   season.add(menu + dates)
   expect season.latest() == season.files[1]
-  for on_board in [season.files[0], season.files[2]] {
-    expect catch_up(on_board, season.updates) == season.latest()
-    expect catch_up(on_board, season.updates + [season.updates[1]]) == season.latest()
+  for on_board in season.files {
+    expect catch_up(on_board, season.updates) fails Refusal.circular
+    expect catch_up(on_board, season.updates + [season.updates[1]]) fails Refusal.circular
   }
-
-  expect catch_up(season.latest(), season.updates) fails Refusal.up_to_date
 }
 
 test "a special that comes back isn't taken off again" {

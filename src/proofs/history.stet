@@ -7,3 +7,20 @@ pub spec fn are_whole_season(links: [Link], weeks: [u64]) -> Bool {
   every at in 1..weeks.size { links.has(Link { start: weeks[at - 1], end: weeks[at] }) }
     and every link in links { weeks.has(link.end) }
 }
+
+spec fn is_dead_end(file: u64, links: [Link]) -> Bool {
+  (any link in links { link.end == file }) and every link in links {
+    if link.start == file { link.end == file }
+  }
+}
+
+proof fn season_stops_at(file: u64, links: [Link]) {
+  require is_dead_end(file, links)
+  claim every weeks: List<u64> {
+    if are_whole_season(links, weeks) { file == weeks.last() }
+  } by {
+    prove every at in 0..weeks.size {
+      if weeks[..at + 1].has(file) { weeks[at] == file }
+    }
+  }
+}
