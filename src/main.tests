@@ -386,3 +386,11 @@ test "updates that end in a circle never put an old menu on board" with scenario
     }
   })
 }
+
+test "an aircraft that's behind in a circle isn't told that it's done" with scenarios {
+  with_specials(() => {
+    message = run_command("apply b ab ba -o new").stderr
+    expect message.contains("circle")
+    expect not message.contains("already") and not message.contains("different")
+  })
+}
