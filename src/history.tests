@@ -3,6 +3,20 @@ fn links_of(updates: Str) -> List<Link> {
   updates.words().map(word => Link { start: word[0], end: word[1] })
 }
 
+// A crew or a script goes by these words.
+test "a refusal has its own word, and no other's" {
+  refusal = each(Refusal.all)
+  own = match refusal {
+    :stray | :forked => "different"
+    :circular => "circle"
+    :up_to_date => "already"
+  }
+
+  for word in ["different", "circle", "already", "damaged"] {
+    expect "{refusal.message}".contains(word) == (word == own)
+  }
+}
+
 test "missed weeks are followed, and earlier ones are passed over" {
   links = links_of(each("ab bc cd", "cd ab bc", "bc cd ab bc cd"))
   for on_board in "abc".bytes { expect latest(on_board, links) == 'd' }
