@@ -74,7 +74,7 @@ It writes the finished file or nothing. A refusal exits with 1, and is the first
 - A file is damaged or of the wrong kind, even one that would be passed over. A bad update is named.
 - An update neither leads up to the packed file nor follows from it ("different").
 - The updates part ways and don't meet again, as two drafts for one week do ("different").
-- They go in a circle, and don't show where it ends ("unclear which are applied already").
+- They end in a circle, and so don't show which week is last ("circle").
 - The packed file has had them all ("already").
 
 Copies of an update count as one.

@@ -11,7 +11,7 @@ pub data Link { start: u64, end: u64 }
 pub table Refusal | message: LogLine {
   stray           | "an update is for a different packed file, or a week is missing"
   forked          | "the updates part ways, and end with different packed files"
-  circular        | "the updates go in a circle, so it's unclear which are applied already"
+  circular        | "the updates go in a circle, so they can't show which week is last"
   up_to_date      | "the packed file already has all of these updates"
 }
 

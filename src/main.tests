@@ -323,7 +323,7 @@ test "each reason not to catch up has its message, and writes nothing" with scen
       ("week3.ppk juice lamb", "the packed file already has all of these updates"),
       (
         "week4.ppk karak no_karak",
-        "the updates go in a circle, so it's unclear which are applied already",
+        "the updates go in a circle, so they can't show which week is last",
       ),
     ] {
       expect run_command("apply {inputs} -o -") == refusal(1, message)
