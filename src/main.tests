@@ -394,3 +394,12 @@ test "an aircraft that's behind in a circle isn't told that it's done" with scen
     expect not message.contains("already") and not message.contains("different")
   })
 }
+
+test "a two-week update doesn't lock out an aircraft that's between its weeks" with scenarios {
+  with_specials(() => {
+    for (updates, latest) in [("xb ab xa", "b"), ("xa ab bc xb", "c")] {
+      expect run_command("apply a {updates} -o new") == CommandResult {}
+      expect bytes_in("new") == bytes_in(latest)
+    }
+  })
+}
