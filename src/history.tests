@@ -33,6 +33,8 @@ test "a missing week or another fleet's update is refused ahead of anything else
   expect latest('a', links_of("ab xx")) fails Refusal.stray
   expect latest('a', links_of("ab ac xy")) fails Refusal.stray
   expect latest('a', links_of("ab ba xy")) fails Refusal.stray
+  expect latest('a', links_of("xa xb bc")) fails Refusal.stray
+  expect latest('a', links_of("xa ac xb bc")) fails Refusal.stray
 }
 
 test "a week that changes nothing is no obstacle, and the latest file takes it again" {
@@ -86,16 +88,35 @@ fn settled(on_board: u64, links: [Link]) -> u64? {
   }
 }
 
+// Each update that covers two or more weeks.
+fn shortcuts(files: [u64]) -> List<Link> {
+  var links = List<Link>()
+  for week, start in files {
+    for later in week + 2..files.size { links.push_unique(Link { start, end: files[later] }) }
+  }
+
+  links
+}
+
+fn check_every_week(files: [u64], links: [Link]) {
+  last = files[files.size - 1]
+  ends_on_new_file = not links_between(files).any(link => link.start == last and link.end != last)
+  for on_board in Set.of(files) {
+    expect settled(on_board, links) == if ends_on_new_file { last } else { none }
+  }
+}
+
 test "from any week of any season, no file but the last passes for the latest" {
   for files in seasons(each(1..=6)) {
-    (links, last) = (links_between(files), files[files.size - 1])
-    moves = links.filter(link => link.start != link.end)
-    ends_on_new_file = not moves.any(link => link.start == last)
-    for on_board in Set.of(files) {
-      found = settled(on_board, links)
-      expect found == if ends_on_new_file { last } else { none }
-      expect settled(on_board, links.reversed()) == found
-    }
+    check_every_week(files, links_between(files))
+    check_every_week(files, links_between(files).reversed())
+  }
+}
+
+test "updates that cover several weeks make no difference to any week's aircraft" {
+  for files in seasons(each(2..=5)) {
+    for shortcut in shortcuts(files) { check_every_week(files, [shortcut] + links_between(files)) }
+    check_every_week(files, links_between(files) + shortcuts(files))
   }
 }
 
@@ -116,4 +137,46 @@ type Outcome = written(u64) | refused(Refusal)
 
 fn outcome(on_board: u64, links: [Link]) -> Outcome {
   Outcome.written(latest(on_board, links)) catch refusal { :refused(refusal) }
+}
+
+const file_count = 5
+
+type File = Int where 0 <= it < file_count
+
+type Stick = List<(File, File)> where 1 <= it.size <= 8
+
+// The rules in README.md, worked out slowly for files that are numbered from 0.
+fn plain_outcome(on_board: Int, links: Stick) -> Outcome {
+  var leads = Set<(Int, Int)>()
+  for (start, end) in links { leads.add((start, end)) }
+  for via in 0..file_count {
+    leads.add((via, via))
+    for from in 0..file_count {
+      for to in 0..file_count {
+        if leads.has((from, via)) and leads.has((via, to)) { leads.add((from, to)) }
+      }
+    }
+  }
+
+  for (start, end) in links {
+    leads_up = leads.has((end, on_board))
+    follows = leads.has((on_board, start))
+    spans = leads.has((start, on_board)) and leads.has((on_board, end))
+    if not (leads_up or follows or spans) { return :refused(:stray) }
+  }
+
+  files = List.filled_by(file_count, file => file)
+  match files.filter(file => links.all(((_, end)) => leads.has((end, file)))) {
+    [] => :refused(:forked)
+    [last] if last == on_board and not links.has((last, last)) => :refused(:up_to_date)
+    [last] => :written(u64(last))
+    else => :refused(:circular)
+  }
+}
+
+test "any updates at all are followed or refused as the plain rules say" (stick: Stick) {
+  links = stick.map(((start, end)) => Link { start: u64(start), end: u64(end) })
+  for on_board in 0..file_count {
+    expect outcome(u64(on_board), links) == plain_outcome(on_board, stick)
+  }
 }
