@@ -44,6 +44,6 @@
   unless the updates in between are named too.
 - One pipe can't be two inputs, even under two names, such as `-` and /dev/stdin.
 - Updates that part ways from the packed file, or after it, are refused as "different" unless they all
-  meet again. So one that covers two weeks can sit beside the two weekly ones.
+  meet again.
 - A bad update's name is printed without quotes. Only control characters, direction marks and bytes that
   aren't UTF-8 are escaped, so that a name on the stick can't garble the terminal.

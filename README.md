@@ -70,14 +70,16 @@ file, and applies the rest. Here one aircraft has missed both weeks, and another
     tmp/pairpack apply tmp/week2.ppk tmp/*.update -o tmp/second.ppk
     cmp tmp/first.ppk tmp/week3.ppk && cmp tmp/second.ppk tmp/week3.ppk
 
-It writes the finished file or nothing. A refusal exits with 1, and is the first of these that fits:
+An update that covers several weeks can sit beside the weekly ones. It's passed over if it skips the
+packed file: its starting file leads up to that one, and its result follows from it. Copies of an update
+count as one.
+
+`apply` writes the finished file or nothing. A refusal exits with 1, and is the first of these that fits:
 - A file is damaged or of the wrong kind, even one that would be passed over. A bad update is named.
-- An update neither leads up to the packed file nor follows from it ("different").
+- An update doesn't lead up to the packed file, follow from it or skip it ("different").
 - The updates part ways and don't meet again, as two drafts for one week do ("different").
 - They end in a circle, and so don't show which week is last ("circle").
 - The packed file has had them all ("already").
-
-Copies of an update count as one.
 
 ### Getting past a circle
 Taking a special off the menu can bring back an earlier week's very bytes. If a season ends that way,
@@ -213,8 +215,9 @@ The two files that aren't written aren't checked.
 - How small updates are and how quickly they apply (test/updates.sh), and that an update made earlier
   still applies.
 - That `apply` catches up with the updates in any order, and which refusal it gives. Finding the latest
-  file is tried on every complete season of up to six weeks among four files, and with each spare copy
-  on those of up to five. test/season.sh runs a year.
+  file is tried on every complete season of up to six weeks among four files, and on those of up to five
+  with each spare copy and each longer update. Other sticks are compared with a slow, plain version of
+  the rules. test/season.sh runs a year.
 - That the predictor makes the same guesses as a slow, simple version of it.
 - That files packed earlier give the same texts. The proofs are about one version of the program, and
   the checksum covers the packed bytes and not the text. So five files of each format are kept in

@@ -31,8 +31,9 @@ pub fn latest(on_board: u64, links: [Link]) -> u64 fails Refusal {
   }
 
   (earlier, later) = (leading_to(on_board, links), following(on_board, links))
-  if links.any(link => not earlier.has(link.end) and not later.has(link.start)) {
-    fail Refusal.stray
+  for link in links {
+    skips_over = earlier.has(link.start) and later.has(link.end)
+    if not (earlier.has(link.end) or later.has(link.start) or skips_over) { fail Refusal.stray }
   }
 
   if last_files(links).is_empty() { fail Refusal.forked }
