@@ -4,6 +4,7 @@ import ./archive { NotAnArchive }
 import ./history { Refusal }
 import ./packer
 import ./range { Damaged }
+import ./samples
 import ./update { Kind }
 import ./updater { AlreadyApplied, DifferentFile }
 
@@ -74,6 +75,20 @@ test "a special that comes back isn't taken off again" {
 
   season.add(juice)
   expect catch_up(season.files[2], season.updates) == season.latest()
+}
+
+test "a two-week update that gives an old menu another model doesn't bring it back" {
+  feast = samples.file_of(samples.pairs(100)).utf8_lossy()
+  var season = Season(menu)
+  season.add(feast, :whole)
+  season.add(feast + dates)
+  season.add(menu, :whole)
+  both = Sent { bytes: updater.diff(season.files[0], feast + dates).best().bytes, name: "both" }
+  repacked = catch_up(season.files[0], [both])
+  expect season.latest() == season.files[0] and repacked != season.files[2]
+  for on_board in season.files + [repacked] {
+    expect catch_up(on_board, season.updates + [both]) fails Refusal.circular
+  }
 }
 
 test "one update is taken and refused alike with a copy and without" {
