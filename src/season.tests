@@ -91,6 +91,49 @@ test "a two-week update that gives an old menu another model doesn't bring it ba
   }
 }
 
+table Menu | text: Str {
+  tea      | "Tea\tشاي\nTea\tشاي\nTea\tشاي\n"
+  coffee   | "Coffee\tقهوة\nCoffee\tقهوة\nTea\tشاي\n"
+  unended  | "Coffee\tقهوة\nCoffee\tقهوة\nTea\tشاي"
+}
+
+// The text that the aircraft is left with as the latest, or none if the updates are refused.
+fn settled_text(on_board: [u8], stick: [Sent]) -> List<u8>? {
+  packer.unpack(catch_up(on_board, stick)) catch Refusal(refusal) {
+    return if refusal == :up_to_date { packer.unpack(on_board) } else { none }
+  }
+}
+
+test "whatever the updates' kinds, no text but the last week's passes for the latest" {
+  var season = Season(Menu.tea.text), menus: List<Menu> = [:tea]
+  for week in 0..3 {
+    next = each(Menu.all.filter(other => other != menus[week]))
+    season.add(next.text, each(Kind.all))
+    menus.push(next)
+  }
+
+  for (from, to) in [(0, 2), (0, 3), (1, 3)] {
+    made = updater.diff(season.files[from], menus[to].text)
+    for offer in [made.changes, made.whole] {
+      stick = season.updates + [Sent { bytes: offer.bytes, name: "longer" }]
+      for on_board in season.files {
+        if settled_text(on_board, stick) is some(text) { expect text == menus[3].text.bytes }
+      }
+    }
+  }
+}
+
+test "a circle is left by a whole update to a new menu, and then an old one can come back" {
+  var season = three_weeks()
+  season.add(menu + dates)
+  for text in [each(menu + juice, menu + dates.trim_end()), menu + dates] {
+    season.add(text, :whole)
+    for on_board in season.files {
+      expect settled_text(on_board, season.updates) == text.bytes.list()
+    }
+  }
+}
+
 test "one update is taken and refused alike with a copy and without" {
   Season { files, updates } = three_weeks(each(Kind.all))
   (once, twice) = (updates[..1], [updates[0], Sent { ..updates[0], name: "copy" }])
