@@ -1,5 +1,17 @@
 # Notes
 
+## Open questions
+If it or one of its weeks is sent as a whole file, an update that covers several weeks can give that
+week's menu in other bytes. Then A B C A, with one from A to C, is the very stick of the season
+A B C A C, which leaves its circle for a new file. Rule 15 and "a circle that's left does no harm" can't
+both hold there.
+- I kept rule 15: a new file that comes straight from a circle, with one of that circle's texts, doesn't
+  leave it, and `apply` refuses. Is that right?
+- An aircraft that has already taken such an update can see the circle's texts only if one of the
+  circle's updates is a whole file. If none is, it's told "already", against rule 15. Nor is it noticed
+  once further updates go on from that file. Should `apply` refuse every circle that's left by a whole
+  update, even for a new menu?
+
 ## Rules that must always hold
 1. I get both texts back byte for byte, with their vowel marks and direction marks.
 2. I can decode any pair from the model and that pair's own bytes.

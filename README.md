@@ -85,9 +85,11 @@ count as one.
 Taking a special off the menu can bring back an earlier week's very bytes. If a season ends that way,
 as X A B A does, all of its updates lead to each of two or more files. They can't show which week is
 last, so `apply` refuses. An update that changes nothing isn't a circle, and a circle does no harm once
-the season has left it for a new file.
+the season has left it for a new file. But the season hasn't left it if the last file comes straight
+from the circle, and is just one of its texts with another model. An update that covers several weeks
+can make such a file.
 
-Until then, make one update straight from the aircraft's file to the latest text, and apply it alone:
+To get past a circle, make one update straight from the aircraft's file, and apply it alone:
 
     tmp/pairpack diff tmp/cabin.ppk tmp/week3.tsv -o tmp/straight
     tmp/pairpack apply tmp/cabin.ppk tmp/straight -o tmp/third.ppk
@@ -124,7 +126,10 @@ Catching up on 26 such updates took 0.6 s and 16 MB, and on 50,000 tiny ones, 1 
 - Updates have no week numbers. If a menu comes back and a week is missing, the stick can look like
   another season, so `apply` may write an old menu or say "already". A B C A without its second update
   gives B. Nor can `apply` tell that the last week's update is missing.
-- One checksum covers the whole file. If one byte is damaged, every pair is refused until the file
+- An update that covers several weeks may not give the same bytes as the weekly ones, if it or any of
+  them is a whole file. Compare them, and if they differ, keep it off the stick. It would cause a
+  refusal, and an aircraft that has taken it out of a circle may be told "already" of an old menu.
+ the whole file. If one byte is damaged, every pair is refused until the file
   is sent again.
 - Source words more than 24 tokens from where the translation has got to aren't used, so a longer
   passage that's in only one language can make a text lose its place. It still comes back exactly,
@@ -184,7 +189,8 @@ proved that it writes nothing unless they're the same, and then only to the outp
 - If it has every week's update, and any others also end with some week's file, it writes only a file
   with the last week's CRC-64, and says "already" of no other.
 
-With several updates, **it isn't proved that `apply` refuses only when it should.**
+With several updates, **it isn't proved that `apply` refuses only when it should.** That it writes no
+old menu where a longer update ends with other bytes than its week's is only tested.
 
 **Proved of the round trip,** with no help from the check:
 - The input's lines come back from their pairs, and only a line with no tab is refused.

@@ -45,6 +45,13 @@ pub fn latest(on_board: u64, links: [Link]) -> u64 fails Refusal {
   last
 }
 
+// The files of any circle that the updates would end in, without those that make this file.
+pub fn circle_before(file: u64, links: [Link]) -> Set<u64> {
+  others = links.filter(link => link.end != file)
+  if others.is_empty() or dead_end(others) is not none { return Set() }
+  Set.of(last_files(others))
+}
+
 // The files that every update leads to. If there are several, they also lead to each other.
 fn last_files(links: [Link]) -> List<u64> {
   // No link leaves the first group.

@@ -152,6 +152,13 @@ pub fn unpack(packed: [u8]) -> List<u8> {
   contents_of(packed).bytes()
 }
 
+// It decodes the files only if their models differ, since one model codes a text in one way.
+pub fn have_same_text(one: [u8], other: [u8]) -> Bool {
+  (first, second) = (archive.parse(one), archive.parse(other))
+  if first.format == second.format and first.model == second.model { return one == other }
+  first.records.size == second.records.size and unpack(one) == unpack(other)
+}
+
 fn contents_of(packed: [u8]) -> Corpus {
   claim if succeeds { holds_pairs(packed, result) }
   claim every plain: Corpus {

@@ -3,7 +3,8 @@ part proofs/season
 
 import ./archive
 import ./history { Link }
-import ./update { DamagedUpdate, NotAnUpdate, fingerprint }
+import ./packer
+import ./update { DamagedUpdate, NotAnUpdate, Update, fingerprint }
 import ./updater
 
 // An update's file, and its name on the command line.
@@ -84,20 +85,46 @@ fn follow(packed: [u8], updates: [Sent]) -> List<u8> {
     }
   }
 
-  latest = history.latest(fingerprint(packed), updates.map(sent => sent.link())) catch refusal {
+  links = updates.map(sent => sent.link())
+  latest = history.latest(fingerprint(packed), links) catch refusal {
     // Damage is reported first, and some only shows when the update is applied.
-    _ = apply_all(packed, updates, none)
+    _ = apply_all(packed, updates, _ => false)
+    if refusal == :up_to_date { refuse_menu_of_circle(packed, packed, updates) }
     fail refusal
   }
 
-  apply_all(packed, updates, latest) else panic("the latest file follows from the packed one")
+  updated = apply_all(packed, updates, file => fingerprint(file) == latest)
+    else panic("the latest file follows from the packed one")
+  refuse_menu_of_circle(updated, packed, updates)
+  updated
+}
+
+// An update that covers several weeks can give a week's text another model, and so other bytes. If
+// that week is in a circle, its result passes for a new file that the season has gone on to.
+fn refuse_menu_of_circle(latest: [u8], packed: [u8], updates: [Sent]) {
+  circle = history.circle_before(fingerprint(latest), updates.map(sent => sent.link()))
+  if circle.is_empty() { return }
+
+  // An aircraft that's past the circle can make its files only from a whole update.
+  parsed = updates.map(sent => sent.parse())
+  start = parsed.first_where(each => each.kind == :whole and circle.has(each.end))?.body else packed
+  same_menu = apply_all(
+    start,
+    updates,
+    file => circle.has(fingerprint(file)) and packer.have_same_text(file, latest),
+  )
+  if same_menu is not none { fail history.Refusal.circular }
 }
 
 // Applies each update that follows from the packed file once, to the file that it starts from.
-// Returns the file with the wanted fingerprint, and keeps no other once its updates are applied.
-fn apply_all(packed: [u8], updates: [Sent], wanted: u64?) -> List<u8>? {
+// Returns a file that's wanted, and keeps no other once its updates are applied.
+fn apply_all<E>(
+  packed: [u8],
+  updates: [Sent],
+  is_wanted: pure fn([u8]) -> Bool fails E,
+) -> List<u8>? {
   claim if succeeds and result is some(file) {
-    is_made_from(file, packed, updates) and fingerprint(file) == wanted
+    is_made_from(file, packed, updates) and is_wanted(file) returns true
   }
 
   claim never fails updater.AlreadyApplied(_)
@@ -108,7 +135,7 @@ fn apply_all(packed: [u8], updates: [Sent], wanted: u64?) -> List<u8>? {
   while waiting.pop() is some(file) {
     invariant every each in waiting { is_made_from(each, packed, updates) }
     invariant if found is some(each) {
-      is_made_from(each, packed, updates) and fingerprint(each) == wanted
+      is_made_from(each, packed, updates) and is_wanted(each) returns true
     }
 
     start = fingerprint(file)
@@ -122,20 +149,23 @@ fn apply_all(packed: [u8], updates: [Sent], wanted: u64?) -> List<u8>? {
       }
     }
 
-    if start == wanted { found = file }
+    if is_wanted(file) { found = file }
   }
 
   found
 }
 
-fn Sent.link(self) -> Link fails BadUpdate {
-  parsed = update.parse(@bytes) catch failure {
+fn Sent.parse(self) -> Update fails BadUpdate {
+  update.parse(@bytes) catch failure {
     match failure {
       NotAnUpdate(_) => fail @refusal(:wrong_kind)
       DamagedUpdate(_) => fail @refusal(:damaged)
     }
   }
+}
 
+fn Sent.link(self) -> Link fails BadUpdate {
+  parsed = @parse()
   Link { start: parsed.start, end: parsed.end }
 }
 
