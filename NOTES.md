@@ -22,7 +22,7 @@ both hold there.
 6. A file that's damaged by accident is refused, and never shown to a passenger as some other text.
 7. Every number comes back exactly as I wrote it, with its own digits, zeros, separators and spacing,
    even where the two texts disagree.
-8. A file that I packed earlier still gives the same texts.
+8. Files and updates that I made earlier still give the same texts, even from an empty or UTF-16 text.
 9. An older program refuses a newer file that it can't read exactly.
 10. After any number of updates, I get my latest text back byte for byte, and each pair still decodes
     by itself.

@@ -227,7 +227,8 @@ The two files that aren't written aren't checked.
 - That the predictor makes the same guesses as a slow, simple version of it.
 - That files packed earlier give the same texts. The proofs are about one version of the program, and
   the checksum covers the packed bytes and not the text. So five files of each format are kept in
-  test/saved, and every Unicode character is held to the kind that each format gives it.
+  test/saved, and every Unicode character is held to the kind that each format gives it. Files and
+  updates from an empty and a UTF-16 text are in test/saved_refused.
 - That a cut is refused, and that a forged file with a right checksum causes no panic. Such a file
   can decode to other text, and a small one can use up all the memory.
 

@@ -53,6 +53,12 @@ pub fn file_of(take pairs: List<Pair>) -> List<u8> {
   Corpus { pairs, ends_with_newline: true }.bytes()
 }
 
+// A spreadsheet's "Unicode text", which begins with a byte-order mark.
+pub fn utf16(text: Str, is_big_endian: Bool = false) -> List<u8> {
+  "\u{feff}{text}".to_utf16()
+    .flat_map(unit => if is_big_endian { unit.be_bytes().list() } else { unit.le_bytes().list() })
+}
+
 fn random_pair(edit rng: random.Rng) -> Pair {
   number = rng.between(10, 9999)
   match rng.below(3) {

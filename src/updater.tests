@@ -112,6 +112,24 @@ test "an update that was made earlier still gives the same file" {
   expect apply(saved("tea.ppk"), saved("whole.update")) == saved("ppk2/cabin.ppk")
 }
 
+// These were made while `pack` and `diff` took such texts, and can't be made again.
+const saved_empty: [u8] = embed "../test/saved_refused/empty.ppk"
+const saved_utf16: [u8] = embed "../test/saved_refused/utf16.ppk"
+const saved_to_empty: [u8] = embed "../test/saved_refused/to_empty.update"
+const saved_to_utf16: [u8] = embed "../test/saved_refused/to_utf16.update"
+
+test "files and updates that were made from an empty or a UTF-16 text still work" {
+  wide = samples.utf16("Tea\tشاي\r\nCoffee\tقهوة\r\nDates\tتمر")
+  expect packer.unpack(saved_empty) == [] and packer.unpack(saved_utf16) == wide
+  expect packer.get(saved_utf16, [1, 2, 3]) == wide + ['\n']
+  expect packer.unpack(apply(saved_empty, saved_to_utf16)) == wide
+  expect packer.unpack(apply(saved_utf16, saved_to_empty)) == []
+  for packed in [saved_empty, saved_utf16] {
+    sent = diff(packed, menu).of_kind(each(Kind.all)).bytes
+    expect packer.unpack(apply(packed, sent)) == menu.bytes
+  }
+}
+
 const menu = "Tea\tشاي\nCoffee\tقهوة\n"
 const next_menu = "Coffee\tقهوة\nJuice\tعصير\n"
 
