@@ -403,3 +403,26 @@ test "a two-week update doesn't lock out an aircraft that's between its weeks" w
     }
   })
 }
+
+// Gives the text to pack and to diff, named and piped, and expects each to leave its output alone.
+fn check_refused_text(text: [u8], message: Str) {
+  write_file("text", text)
+  write_file("out", "old")
+  for command in ["pack text", "pack -", "diff week1.ppk text", "diff week1.ppk -"] {
+    for out in ["out", "new", "-"] {
+      expect run_command("{command} -o {out}", input: text) == refusal(1, message)
+    }
+  }
+
+  expect read_file("out") == "old" and read_file_bytes("new") is none
+  expect run_command("diff week2.update text -o new") == refusal(1, "that isn't a packed file")
+}
+
+test "an empty text is refused, but a lone tab is a pair" with scenarios {
+  with_update(() => {
+    check_refused_text("", "the text is empty")
+    check_lines(["\t"], "", [1])
+    send("week1.ppk", "\t", "update", "updated")
+    expect run_command("unpack updated") == CommandResult { stdout: "\t" }
+  })
+}
