@@ -79,6 +79,9 @@ fn pack_to(out: Path?, input: [u8]) {
   claim never uses files except [write]
   claim never uses Stdout except [write]
 
+  // What's written never leaves the menu without a pair.
+  claim before write(_, _) { corpus.lines_of(input).size > 0 }
+
   // It succeeds only if it has written to the output that was asked for, and made the report.
   claim before write(to, _) { to == out }
   claim if succeeds { write returned _ and report.text returned _ }
@@ -103,6 +106,9 @@ fn diff_to(out: Path?, packed: [u8], input: [u8]) {
   claim never uses files except [write]
   claim never uses Stdout except [write]
   claim if succeeds { write returned _ and report.of_diff returned _ }
+
+  // What's written never leaves the menu without a pair.
+  claim before write(_, _) { corpus.lines_of(input).size > 0 }
 
   // The update that was written is the smaller of those that the report is made from.
   claim before report.of_diff(reported) {
