@@ -35,7 +35,7 @@ both hold there.
 16. A spare copy never changes the file that's written, or the kind of refusal.
 
 ## Other rules
-- A line with no tab, even a blank one, is refused with its number. Either text may be empty.
+- A line with no tab, even a blank one, is refused with its number. Either side of the tab may be empty.
 - Tabs after a line's first belong to the Arabic text. So does the carriage return of a CR LF.
 - Neither column is checked for its language, or for being UTF-8.
 - Where translation saves nothing, the languages are coded separately, and the saving is 0. On a tie

@@ -5,7 +5,8 @@ they fall, codes one language, and predicts the other from it. The result is one
 model and a record for each pair that decodes by itself.
 
 ## Using it
-The input has a pair on each line: the English, a tab and the Arabic.
+The input has a pair on each line: the English, a tab and the Arabic. `pack` and `diff` refuse a
+text of no bytes ("empty"), which is what a failed command leaves in a pipe. A lone tab is a pair.
 
     stet build -o tmp/pairpack
     sh demo/cabin.sh > tmp/cabin.tsv                  # 5,000 made-up menus and notices
@@ -116,6 +117,7 @@ Catching up on 26 such updates took 0.6 s and 16 MB, and on 50,000 tiny ones, 1 
 
 ## Limits
 - A text can't hold a line feed, and an English text can't hold a tab.
+- A command that fails part way through a pipe can leave a shorter text, which `pack` and `diff` take.
 - "Separate coding" is this same program with a model for each language, and nothing predicted
   across them. So the saving is what translation earns, and not a gain over some other compressor.
 - The model and the pairs are one file, so pairs can't meet the wrong model, or be sent without it.
@@ -160,7 +162,7 @@ proved that it writes nothing unless they're the same, and then only to the outp
 `diff` applies its update, checks the result in the same way, and has the same proof.
 
 **Proved of any file that `pack` writes,** given that check:
-- `unpack` gives the input, byte for byte.
+- `unpack` gives the input, byte for byte, and that has at least one pair.
 - `get` gives the input's lines with the numbers asked for, in any order and however few, and
   refuses only a number that has no line. Each record gives its pair from the model and its own
   bytes, whatever was decoded before it.
@@ -174,6 +176,7 @@ proved that it writes nothing unless they're the same, and then only to the outp
 **Proved of any update that `diff` writes,** given its check:
 - `apply` takes the old file and that one update, and makes a file from which `unpack` and `get` give
   the new text, as above. That holds after any number of updates, if they're applied one at a time.
+- The new text has at least one pair.
 - It's the smaller of the two kinds that `diff` made, and at most 64 bytes larger than what `pack`
   writes.
 - Pairs are counted as kept, new and dropped by the rule above. Giving that count the right pairs,
@@ -193,7 +196,7 @@ With several updates, **it isn't proved that `apply` refuses only when it should
 old menu where a longer update ends with other bytes than its week's is only tested.
 
 **Proved of the round trip,** with no help from the check:
-- The input's lines come back from their pairs, and only a line with no tab is refused.
+- The input's lines come back from their pairs, and cutting them fails only on a line with no tab.
 - Any pairs come back from their records, with any model, so no word is lost for being unknown, and
   no number takes the other text's form. That covers the cut into tokens, spelling, copies, the
   guesses and the range coder.

@@ -9,6 +9,20 @@ pub data Corpus { pairs: List<Pair>, ends_with_newline: Bool }
 
 pub data MissingTab { line_number: Int }
 
+pub table Refusal | message: LogLine {
+  empty           | "the text is empty"
+}
+
+// Reads a text that's about to be packed. A file that was packed earlier can hold any text that
+// `parse` takes, so the claims about reading files go by that one.
+pub fn parse_new(input: [u8]) -> Corpus {
+  claim if succeeds { parse(input) returns plain and result == plain }
+
+  // It's what a command that has failed leaves in a pipe.
+  if input.is_empty() { fail Refusal.empty }
+  parse(input)
+}
+
 pub fn parse(input: [u8]) -> Corpus {
   // The pairs are the input's lines, in order, each cut at its first tab.
   claim if succeeds { result.pairs.map(line_of) == lines_of(input) }

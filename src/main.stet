@@ -173,6 +173,7 @@ fn main() -> u8 {
   options = cli.read<Options>("pairpack") catch e { return cli.report(e) }
   run(options.command) catch failure {
     return match failure {
+      corpus.Refusal(refusal) => io.report(1, "pairpack: {refusal.message}")
       corpus.MissingTab(e) =>
         io.report(1, "pairpack: line {e.line_number} has no tab between its English and its Arabic")
       archive.NotAnArchive(_) => io.report(1, "pairpack: that isn't a packed file")

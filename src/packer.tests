@@ -46,6 +46,11 @@ fn Packings.by_plan(self, plan: Plan) -> read Packing {
 }
 
 fn check_every_plan(input: [u8]) {
+  if input.is_empty() {
+    expect pack(input) fails corpus.Refusal.empty
+    return
+  }
+
   packings = pack(input)
   for plan in Plan.all { expect unpack(packings.by_plan(plan).bytes) == input }
 }
@@ -90,7 +95,7 @@ test "a pair decodes when every other pair's bytes are gone" {
   }
 }
 
-test "files with next to nothing in them come back" {
+test "files with next to nothing in them come back, and one with nothing is refused" {
   input = each("", "\t", "\t\n", "\t\n\t\n\t", "a\t", "\tب")
   check_every_plan(input)
 }

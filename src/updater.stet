@@ -40,7 +40,7 @@ pub fn diff(packed: [u8], input: [u8]) -> Diff {
   sections = archive.parse(packed)
   coder = codec.parse(sections.model, sections.format)
   before = coder.decode(sections.records)
-  after = corpus.parse(input)
+  after = corpus.parse_new(input)
   made = Diff {
     counts: comparison.count(before, after.pairs),
     changes: offer_changes(packed, coder, before, after),

@@ -31,14 +31,24 @@ fn Week.text(self) -> List<u8> {
   text
 }
 
+// An aircraft can still have an empty file from an earlier program.
+fn Week.packed(self) -> List<u8> {
+  if @lines.is_empty() { saved_empty.list() } else { pack(@text()) }
+}
+
 type Updates = List<(Week, Kind)> where it.size <= 4
 
 test "after any updates of either kind, the latest text comes back, whole or a pair at a time" (
   first: Week,
   updates: Updates,
 ) {
-  var packed = pack(first.text()), lines = first.lines
+  var packed = first.packed(), lines = first.lines
   for (week, kind) in updates {
+    if week.lines.is_empty() {
+      expect diff(packed, week.text()) fails corpus.Refusal.empty
+      continue
+    }
+
     made = diff(packed, week.text())
     kept = week.lines.count(line => lines.has(line))
     dropped = lines.count(line => not week.lines.has(line))
@@ -57,7 +67,12 @@ test "after any updates of either kind, the latest text comes back, whole or a p
 }
 
 test "an update that changes nothing is small, and gives the old file" (week: Week) {
-  packed = pack(week.text())
+  packed = week.packed()
+  if week.lines.is_empty() {
+    expect diff(packed, week.text()) fails corpus.Refusal.empty
+    return
+  }
+
   sent = diff(packed, week.text()).best().bytes
   expect sent.size <= 64
   expect apply(packed, sent) == packed

@@ -59,7 +59,10 @@ code=0
 cat update | "$PROGRAM" apply packed - update /dev/stdin -o other 2> report || code=$?
 if [ $code != 2 ]; then echo 'read two updates from one pipe'; failed=1; fi
 
-# One device can be both streams, as a terminal is.
-"$PROGRAM" pack - -o - < /dev/null > /dev/null 2> report
+# One device can be both streams, as a terminal is. This one gets as far as being read.
+code=0
+"$PROGRAM" pack - -o - < /dev/null > /dev/null 2> report || code=$?
+[ $code = 1 ]
+grep -q 'the text is empty' report
 
 exit $failed
