@@ -426,3 +426,8 @@ test "an empty text is refused, but a lone tab is a pair" with scenarios {
     expect run_command("unpack updated") == CommandResult { stdout: "\t" }
   })
 }
+
+test "a spreadsheet's Unicode text is refused, with its last line break or without" with scenarios {
+  text = samples.utf16("Tea\tشاي\r\nCoffee\tقهوة\r\nDates\tتمر{each("", "\r\n")}")
+  with_update(() => check_refused_text(text, "the text is in UTF-16, so save it as UTF-8"))
+}
