@@ -27,3 +27,20 @@ test "a file comes back whole, unless a line has no tab" (pieces: List<Piece>) {
     expect parse(input).bytes() == input.bytes
   }
 }
+
+test "a new text can begin with any two bytes but UTF-16's, and have those later" {
+  for start in 0..=0xffff {
+    bytes = u16(start).be_bytes().list()
+    if bytes.has('\n') { continue }
+    input = if start is 0xfeff | 0xfffe {
+      concat(["\t", bytes, "\n", bytes, "\t"])
+    } else {
+      bytes + ['\t']
+    }
+
+    expect parse_new(input).bytes() == input
+  }
+}
+
+expect parse_new("\u{feff}Tea\tشاي").bytes() == "\u{feff}Tea\tشاي".bytes
+expect parse_new([0xff]) fails MissingTab { line_number: 1 }

@@ -207,3 +207,14 @@ test "the check before writing refuses an update that's wrong, damaged or for an
   expect not updates_to(packed, sent[..sent.size - 1], next_menu)
   expect not updates_to(pack(next_menu), sent, next_menu)
 }
+
+test "pack and diff refuse any text in UTF-16 as that, whatever its lines" (
+  week: Week,
+  rest: Text,
+  is_big_endian: Bool,
+) {
+  wide = samples.utf16(week.text().utf8_lossy() + rest, is_big_endian)
+  expect pack(wide) fails corpus.Refusal(refusal) and "{refusal.message}".contains("UTF-16")
+  expect diff(saved_empty, wide) fails corpus.Refusal(refusal)
+    and "{refusal.message}".contains("UTF-16")
+}
