@@ -37,7 +37,9 @@ both hold there.
 ## Other rules
 - A line with no tab, even a blank one, is refused with its number. Either side of the tab may be empty.
 - Tabs after a line's first belong to the Arabic text. So does the carriage return of a CR LF.
-- Neither column is checked for its language, or for being UTF-8.
+- Neither column is checked for its language, or for being UTF-8. UTF-16 is known only by its first two
+  bytes.
+- `diff` reports a bad packed file ahead of anything that's wrong with the text.
 - Where translation saves nothing, the languages are coded separately, and the saving is 0. On a tie
   between the two orders, English is first.
 - The report's "pairs" column includes the header, the index and the checksum. Its percentage is

@@ -6,7 +6,9 @@ model and a record for each pair that decodes by itself.
 
 ## Using it
 The input has a pair on each line: the English, a tab and the Arabic. `pack` and `diff` refuse a
-text of no bytes ("empty"), which is what a failed command leaves in a pipe. A lone tab is a pair.
+text of no bytes ("empty"), which is what a failed command leaves in a pipe. A lone tab is a pair. They
+also refuse a text that begins with the bytes FF FE or FE FF ("UTF-16"), as a spreadsheet's "Unicode
+text" does. Save it as UTF-8.
 
     stet build -o tmp/pairpack
     sh demo/cabin.sh > tmp/cabin.tsv                  # 5,000 made-up menus and notices
@@ -215,6 +217,7 @@ The two files that aren't written aren't checked.
   that translations, word order and copies save room, and that entries which don't pay are dropped.
 - That numbers are copied: on generated ways of writing them, and on five price lists in
   test/numbers.sh.
+- That UTF-16 is refused, and that a text which begins with any other two bytes is taken.
 - That each plan's file really has that language first.
 - That the command line reaches the right function and file, that a file is replaced whole, and that
   the input is never overwritten.

@@ -1,7 +1,7 @@
 // The plain file of pairs. Each line has an English text, a tab and an Arabic text.
 //
-// Only line feeds and each line's first tab have a meaning. A carriage return, a byte-order mark or
-// a later tab is part of a text, and so comes back like any other byte.
+// Only line feeds and each line's first tab have a meaning. A carriage return, UTF-8's byte-order
+// mark or a later tab is part of a text, and so comes back like any other byte.
 
 pub data Pair { english: List<u8>, arabic: List<u8> }
 
@@ -11,6 +11,7 @@ pub data MissingTab { line_number: Int }
 
 pub table Refusal | message: LogLine {
   empty           | "the text is empty"
+  utf16           | "the text is in UTF-16, so save it as UTF-8"
 }
 
 // Reads a text that's about to be packed. A file that was packed earlier can hold any text that
@@ -18,8 +19,9 @@ pub table Refusal | message: LogLine {
 pub fn parse_new(input: [u8]) -> Corpus {
   claim if succeeds { parse(input) returns plain and result == plain }
 
-  // It's what a command that has failed leaves in a pipe.
+  // A command that has failed leaves an empty text in a pipe.
   if input.is_empty() { fail Refusal.empty }
+  if input is [0xff, 0xfe, ..] | [0xfe, 0xff, ..] { fail Refusal.utf16 }
   parse(input)
 }
 
