@@ -119,6 +119,7 @@ Catching up on 26 such updates took 0.6 s and 16 MB, and on 50,000 tiny ones, 1 
 
 ## Limits
 - A text can't hold a line feed, and an English text can't hold a tab.
+- A carriage return alone doesn't end a line, so a file with only those is one pair.
 - A command that fails part way through a pipe can leave a shorter text, which `pack` and `diff` take.
 - "Separate coding" is this same program with a model for each language, and nothing predicted
   across them. So the saving is what translation earns, and not a gain over some other compressor.
@@ -139,6 +140,8 @@ Catching up on 26 such updates took 0.6 s and 16 MB, and on 50,000 tiny ones, 1 
   passage that's in only one language can make a text lose its place. It still comes back exactly,
   but the rest of it can take twice the room that separate coding would.
 - Numbers whose digits differ, such as "3.50" and "3.5", are copied only in the parts that match.
+- Persian digits ("۴۵"), numbers with spaces on one side only ("4023 0000"), and names in another case
+  aren't copied in full. They come back exactly, but take more room.
 
 ## How it works
 - A text is cut into words and the gaps between them (`tokens`). Digits are cut from letters and
