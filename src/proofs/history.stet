@@ -14,13 +14,10 @@ spec fn is_dead_end(file: u64, links: [Link]) -> Bool {
   }
 }
 
+// Once a season has come to a dead end, every later week has that file too.
 proof fn season_stops_at(file: u64, links: [Link]) {
   require is_dead_end(file, links)
   claim every weeks: List<u64> {
     if are_whole_season(links, weeks) { file == weeks.last() }
-  } by {
-    prove every at in 0..weeks.size {
-      if weeks[..at + 1].has(file) { weeks[at] == file }
-    }
   }
 }
