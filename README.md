@@ -134,7 +134,7 @@ Catching up on 26 such updates took 0.6 s and 16 MB, and on 50,000 tiny ones, 1 
 - An update that covers several weeks may not give the same bytes as the weekly ones, if it or any of
   them is a whole file. Compare them, and if they differ, keep it off the stick. It would cause a
   refusal, and an aircraft that has taken it out of a circle may be told "already" of an old menu.
- the whole file. If one byte is damaged, every pair is refused until the file
+- One checksum covers the whole file. If one byte is damaged, every pair is refused until the file
   is sent again.
 - Source words more than 24 tokens from where the translation has got to aren't used, so a longer
   passage that's in only one language can make a text lose its place. It still comes back exactly,
@@ -197,8 +197,9 @@ proved that it writes nothing unless they're the same, and then only to the outp
 - If it has every week's update, and any others also end with some week's file, it writes only a file
   with the last week's CRC-64, and says "already" of no other.
 
-With several updates, **it isn't proved that `apply` refuses only when it should.** That it writes no
-old menu where a longer update ends with other bytes than its week's is only tested.
+With several updates, **it isn't proved that `apply` refuses only when it should.** It's also only
+tested that a spare copy changes nothing, and that no old menu is written where a longer update ends
+with other bytes than its week's.
 
 **Proved of the round trip,** with no help from the check:
 - The input's lines come back from their pairs, and cutting them fails only on a line with no tab.
@@ -220,7 +221,7 @@ The two files that aren't written aren't checked.
   that translations, word order and copies save room, and that entries which don't pay are dropped.
 - That numbers are copied: on generated ways of writing them, and on five price lists in
   test/numbers.sh.
-- That UTF-16 is refused, and that a text which begins with any other two bytes is taken.
+- That UTF-16 is refused, and that no other first two bytes are mistaken for it.
 - That each plan's file really has that language first.
 - That the command line reaches the right function and file, that a file is replaced whole, and that
   the input is never overwritten.
