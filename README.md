@@ -115,7 +115,9 @@ back exactly, but grows: random bytes did by 29%. A pair with a million digits a
 
 `diff` also packs the new text afresh, so it takes about the time and memory that `pack` does. With
 one line changed in 200,000 of the demo's pairs, that's 8 s and 1 GB, and `apply` takes 0.02 s.
-Catching up on 26 such updates took 0.6 s and 16 MB, and on 50,000 tiny ones, 1 s and 83 MB.
+Catching up on 26 such updates took 0.6 s and 16 MB, and on 50,000 tiny ones, 1 s and 83 MB. Where the
+last file leaves a circle with another model, `apply` compares their texts, which for four such files
+added under a second.
 
 ## Limits
 - A text can't hold a line feed, and an English text can't hold a tab.

@@ -11,7 +11,7 @@ import ./range { Damaged, Decoder, Encoder, Script, spells }
 import ./source { Source }
 
 // Pairs are shared out among the cores in batches of this size.
-const batch_size = 256
+pub const batch_size = 256
 
 // Which language is coded first, and whether the other is predicted from it. The file holds a
 // plan's position in this table.
