@@ -1,38 +1,23 @@
 # Notes
 
-## Open questions
-If it or one of its weeks is sent as a whole file, an update that covers several weeks can give that
-week's menu in other bytes. Then A B C A, with one from A to C, is the very stick of the season
-A B C A C, which leaves its circle for a new file. Rule 15 and "a circle that's left does no harm" can't
-both hold there.
-- I kept rule 15: a new file that comes straight from a circle, with one of that circle's texts, doesn't
-  leave it, and `apply` refuses. Is that right?
-- An aircraft that has already taken such an update can see the circle's texts only if one of the
-  circle's updates is a whole file. If none is, it's told "already", against rule 15. Nor is it noticed
-  once further updates go on from that file. Should `apply` refuse every circle that's left by a whole
-  update, even for a new menu?
-
 ## Rules that must always hold
-1. I get both texts back byte for byte, with their vowel marks and direction marks.
-2. I can decode any pair from the model and that pair's own bytes.
-3. No word is refused because the model has never seen it.
-4. `pack` codes first the language that gives the smaller file, model included. An update of changes
+1. After packing and any number of updates, I get my latest texts back byte for byte, and can decode any
+   pair from the model and that pair's own bytes. That includes vowel marks, direction marks, words that
+   the model has never seen, and each number as I wrote it, even where the two texts disagree.
+2. `pack` codes first the language that gives the smaller file, model included. An update of changes
    keeps the old file's model, format and first language.
-5. The sizes and the saving that I'm told are the real ones.
-6. A file that's damaged by accident is refused, and never shown to a passenger as some other text.
-7. Every number comes back exactly as I wrote it, with its own digits, zeros, separators and spacing,
-   even where the two texts disagree.
-8. Files and updates that I made earlier still give the same texts, even from an empty or UTF-16 text.
-9. An older program refuses a newer file that it can't read exactly.
-10. After any number of updates, I get my latest text back byte for byte, and each pair still decodes
-    by itself.
-11. An update is applied only to the very file that it was made from, and never when it's damaged.
-12. The order in which I name the updates never changes the file that's written.
-13. With one update, `apply` takes and refuses just what it did before it took several.
-14. `apply` never stops part way. It writes the finished file or nothing.
-15. Given every week's update, with any spare copies and updates that cover several weeks, `apply` never
-    writes an old menu, or says "already" of one.
-16. A spare copy never changes the file that's written, or the kind of refusal.
+3. The sizes and the saving that I'm told are the real ones.
+4. A packed file or an update that's damaged by accident is refused, and never shown to a passenger as
+   some other text.
+5. Files and updates that I made earlier still give the same texts, even from an empty or UTF-16 text.
+   An older program refuses a newer file that it can't read exactly.
+6. An update is applied only to the very file that it was made from.
+7. Neither the order in which I name the updates nor a spare copy changes the file that's written. A
+   spare copy never changes the kind of refusal either.
+8. `apply` never stops part way. It writes the finished file or nothing.
+9. Given every week's update, with any spare copies and updates that cover several weeks, `apply` never
+   writes an old menu, or says "already" of one. The exception is an update that covers several weeks
+   and ends with other bytes than its last week's file, as README.md's limits say.
 
 ## Other rules
 - A line with no tab, even a blank one, is refused with its number. Either side of the tab may be empty.
