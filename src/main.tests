@@ -87,6 +87,27 @@ test "each mistake has its message and its exit code, and writes nothing" with s
   })
 }
 
+test "odd lines come back, and no refusal harms the file that has them" with scenarios {
+  lines = ["\u{feff}Tea\tشَايٌ\r", "\t", "Gate 7\tالبوابة ٧\tnote", "\tمخرج"]
+  with_tool(() => {
+    check_lines(lines, "", [4, 2, 2, 1, 3])
+    piped = run_command("pack - -o packed", input: lines.join("\n"))
+    expect piped.exit_code == 0 and piped.stdout == ""
+    expect piped.stderr.starts_with("4 pairs, 60 bytes")
+
+    write_file("notes.txt", "Load this before Friday.\n")
+    expect run_command("get packed 1 5") == refusal(1, "there's no pair 5: the file has 4")
+    expect run_command("diff packed - -o -", input: "Tea\tشاي\n\nDates\tتمر\n")
+      == refusal(1, "line 2 has no tab between its English and its Arabic")
+    expect run_command("apply packed notes.txt -o -")
+      == refusal(1, "notes.txt: that isn't an update")
+    expect run_command("pack - -o packed") == refusal(1, "the text is empty")
+    expect run_command("unpack packed -o ./packed")
+      == refusal(2, "the output would overwrite the input")
+    expect run_command("unpack packed") == CommandResult { stdout: lines.join("\n") }
+  })
+}
+
 test "whatever fails, the packed file is the old one or the new one" with scenarios {
   with_tool(() => {
     write_file("packed", "old")
