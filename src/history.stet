@@ -15,8 +15,13 @@ pub table Refusal | message: LogLine {
   up_to_date      | "the packed file already has all of these updates"
 }
 
-// The fingerprint of the file to write.
-pub fn latest(on_board: u64, links: [Link]) -> u64 fails Refusal {
+// Which file to write, or the first refusal that fits. Fingerprints can't show whether a file has
+// the same text as one of a circle's files, so the caller's `repeats_text` says that.
+pub fn latest_fingerprint<E>(
+  on_board: u64,
+  links: [Link],
+  repeats_text: pure fn(u64, Set<u64>) -> Bool fails E,
+) -> u64 {
   require not links.is_empty()
 
   // No file but the last week's passes for the latest, whichever season the updates came from.
@@ -37,7 +42,7 @@ pub fn latest(on_board: u64, links: [Link]) -> u64 fails Refusal {
   }
 
   if last_files(links).is_empty() { fail Refusal.forked }
-  last = dead_end(links) else fail Refusal.circular
+  last = end_past_circles(links, repeats_text) else fail Refusal.circular
   proof season_stops_at(last, links)
 
   // An update that changes nothing can be applied again and again.
@@ -45,8 +50,23 @@ pub fn latest(on_board: u64, links: [Link]) -> u64 fails Refusal {
   last
 }
 
+// The file that the updates end with, or none if they end in a circle. An update that covers
+// several weeks can give one of a circle's texts another model, and so other bytes. That would pass
+// for a new file, so one that comes straight from a circle has to have a new text too.
+fn end_past_circles<E>(
+  links: [Link],
+  repeats_text: pure fn(u64, Set<u64>) -> Bool fails E,
+) -> u64? {
+  claim if succeeds and result is some(file) { is_dead_end(file, links) }
+
+  last = try dead_end(links)
+  circle = circle_before(last, links)
+  if not circle.is_empty() and repeats_text(last, circle) { return none }
+  last
+}
+
 // The files of any circle that the updates would end in, without those that make this file.
-pub fn circle_before(file: u64, links: [Link]) -> Set<u64> {
+fn circle_before(file: u64, links: [Link]) -> Set<u64> {
   others = links.filter(link => link.end != file)
   if others.is_empty() or dead_end(others) is not none { return Set() }
   Set.of(last_files(others))

@@ -3,6 +3,11 @@ fn links_of(updates: Str) -> List<Link> {
   updates.words().map(word => Link { start: word[0], end: word[1] })
 }
 
+// What the fingerprints show where every file has a text of its own.
+fn latest(on_board: u64, links: [Link]) -> u64 {
+  latest_fingerprint(on_board, links, (_, _) => false)
+}
+
 // A crew or a script goes by these words.
 test "a refusal has its own word, and no other's" {
   refusal = each(Refusal.all)
@@ -54,6 +59,17 @@ test "a season can come back to an earlier file, and go on from it" {
   links = links_of(each("xa ab ba ac", "xa ab ba ab bc"))
   for on_board in "xab".bytes { expect latest(on_board, links) == 'c' }
   expect latest('c', links) fails Refusal.up_to_date
+}
+
+test "a file with one of a circle's texts is no way out of it, even once it's on board" {
+  links = links_of("xa ab ba ac")
+  for on_board in "xabc".bytes {
+    expect latest_fingerprint(
+      on_board,
+      links,
+      (file, circle) => file == 'c' and circle.has('b'),
+    ) fails Refusal.circular
+  }
 }
 
 test "a season that ends on an earlier file is refused" {

@@ -1,7 +1,7 @@
 // What `pack`, `unpack` and `get` do, from bytes to bytes.
 import parallel
 import ./archive { Archive }
-import ./codec { Codec, Plan, batch_size }
+import ./codec { Codec, Plan }
 import ./corpus { Corpus, Pair, lines_numbered, lines_of }
 import ./formats
 import ./training
@@ -150,23 +150,6 @@ pub fn unpack(packed: [u8]) -> List<u8> {
   }
 
   contents_of(packed).bytes()
-}
-
-// It runs on seat hardware, so it decodes only as far as the first difference. With one model it
-// needn't decode at all, since that codes a text in just one way.
-pub fn have_same_text(one: [u8], other: [u8]) -> Bool {
-  (first, second) = (archive.parse(one), archive.parse(other))
-  if first.format == second.format and first.model == second.model { return one == other }
-  if first.records.size != second.records.size { return false }
-
-  first_coder = codec.parse(first.model, first.format)
-  second_coder = codec.parse(second.model, second.format)
-  for from in 0..first.records.size by batch_size {
-    pairs = first_coder.decode(first.records[from..].first_items(batch_size))
-    if pairs != second_coder.decode(second.records[from..].first_items(batch_size)) { return false }
-  }
-
-  first.ends_with_newline == second.ends_with_newline
 }
 
 fn contents_of(packed: [u8]) -> Corpus {

@@ -239,15 +239,3 @@ test "a pair is coded with an earlier file's model just as it was then" {
   expect coder.encode(coder.decode(sections.records))
     == sections.records.map(record => record.list())
 }
-
-test "two models' files have the same text unless any one pair differs" {
-  var pairs = samples.pairs(batch_size + 2)
-  packings = pack(samples.file_of(pairs))
-  expect have_same_text(packings.separate.bytes, packings.arabic_first.bytes)
-
-  pairs[each(0, batch_size - 1, batch_size + 1)].arabic.push('!')
-  expect not have_same_text(
-    packings.separate.bytes,
-    pack(samples.file_of(pairs)).arabic_first.bytes,
-  )
-}

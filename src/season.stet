@@ -2,8 +2,8 @@
 part proofs/season
 
 import ./archive
+import ./codec { batch_size }
 import ./history { Link }
-import ./packer
 import ./update { DamagedUpdate, NotAnUpdate, Update, fingerprint }
 import ./updater
 
@@ -85,74 +85,93 @@ fn follow(packed: [u8], updates: [Sent]) -> List<u8> {
     }
   }
 
-  links = updates.map(sent => sent.link())
-  latest = history.latest(fingerprint(packed), links) catch refusal {
-    // Damage is reported first, and some only shows when the update is applied.
-    _ = apply_all(packed, updates, _ => false)
-    if refusal == :up_to_date { refuse_menu_of_circle(packed, packed, updates) }
-    fail refusal
-  }
-
-  updated = apply_all(packed, updates, file => fingerprint(file) == latest)
-    else panic("the latest file follows from the packed one")
-  refuse_menu_of_circle(updated, packed, updates)
-  updated
+  // This comes ahead of any other refusal, since some damage only shows when an update is applied.
+  ends = apply_all(packed, updates)
+  latest_fingerprint = history.latest_fingerprint(
+    fingerprint(packed),
+    updates.map(sent => sent.link()),
+    (end, circle) => repeats_text(ends[end], circle, packed, updates),
+  )
+  ends[latest_fingerprint]
 }
 
-// An update that covers several weeks can give a week's text another model, and so other bytes. If
-// that week is in a circle, its result passes for a new file that the season has gone on to.
-fn refuse_menu_of_circle(latest: [u8], packed: [u8], updates: [Sent]) {
-  circle = history.circle_before(fingerprint(latest), updates.map(sent => sent.link()))
-  if circle.is_empty() { return }
+// Applies every update that follows from the packed file. Returns the files that none of them
+// changes any further, by their fingerprints.
+fn apply_all(packed: [u8], updates: [Sent]) -> Map<u64, List<u8>> {
+  var walk = Walk(packed, updates), ends = Map<u64, List<u8>>()
+  while walk.next(updates) is some(file) {
+    if file.is_end { ends[file.fingerprint] = file.bytes }
+  }
 
+  ends
+}
+
+// Whether a file has the same text as any of the circle's files.
+fn repeats_text(file: [u8], circle: Set<u64>, packed: [u8], updates: [Sent]) -> Bool {
   // An aircraft that's past the circle can make its files only from a whole update.
   parsed = updates.map(sent => sent.parse())
   start = parsed.first_where(each => each.kind == :whole and circle.has(each.end))?.body else packed
-  same_menu = apply_all(
-    start,
-    updates,
-    file => circle.has(fingerprint(file)) and packer.have_same_text(file, latest),
-  )
-  if same_menu is not none { fail history.Refusal.circular }
-}
-
-// Applies each update that follows from the packed file once, to the file that it starts from.
-// Returns a file that's wanted, and keeps no other once its updates are applied.
-fn apply_all<E>(
-  packed: [u8],
-  updates: [Sent],
-  is_wanted: pure fn([u8]) -> Bool fails E,
-) -> List<u8>? {
-  claim if succeeds and result is some(file) {
-    is_made_from(file, packed, updates) and is_wanted(file) returns true
+  var walk = Walk(start, updates), is_repeated = false
+  while walk.next(updates) is some(other) {
+    if circle.has(other.fingerprint) and have_same_text(other.bytes, file) { is_repeated = true }
   }
 
-  claim never fails updater.AlreadyApplied(_)
+  is_repeated
+}
 
+// It runs on seat hardware, so it decodes only as far as the first difference. With one model it
+// needn't decode at all, since that codes a text in just one way.
+fn have_same_text(one: [u8], other: [u8]) -> Bool {
+  (first, second) = (archive.parse(one), archive.parse(other))
+  if first.format == second.format and first.model == second.model { return one == other }
+  if first.records.size != second.records.size { return false }
+
+  first_coder = codec.parse(first.model, first.format)
+  second_coder = codec.parse(second.model, second.format)
+  for from in 0..first.records.size by batch_size {
+    pairs = first_coder.decode(first.records[from..].first_items(batch_size))
+    if pairs != second_coder.decode(second.records[from..].first_items(batch_size)) { return false }
+  }
+
+  first.ends_with_newline == second.ends_with_newline
+}
+
+// Visits a packed file, and each that the updates make of it, once. It keeps no file whose updates
+// have been applied, so a long season takes little memory.
+type Walk {
+  by_start: Map<u64, List<Int>>,  // the positions of the updates that start from each file
+  waiting: List<List<u8>>,
+  seen: Set<u64>,
+}
+
+// `is_end` says that no update changes this file.
+data Visited { bytes: List<u8>, fingerprint: u64, is_end: Bool }
+
+fn Walk.new(start: [u8], updates: [Sent]) -> Walk {
   links = updates.map(sent => sent.link())
   by_start = List.filled_by(links.size, at => at).group_by(at => links[at].start)
-  var waiting: List<List<u8>> = [packed.list()], seen = Set<u64>(), found: List<u8>? = none
-  while waiting.pop() is some(file) {
-    invariant every each in waiting { is_made_from(each, packed, updates) }
-    invariant if found is some(each) {
-      is_made_from(each, packed, updates) and is_wanted(each) returns true
-    }
+  Walk { by_start, waiting: [start.list()], seen: Set() }
+}
 
+fn Walk.next(edit self, updates: [Sent]) -> Visited? {
+  while @waiting.pop() is some(file) {
     start = fingerprint(file)
-    if seen.has(start) { continue }
-    seen.add(start)
-    if by_start.get(start) is some(next) {
-      for at in next {
+    if @seen.has(start) { continue }
+    @seen.add(start)
+
+    var is_end = true
+    if @by_start.get(start) is some(positions) {
+      for at in positions {
         updated = updates[at].apply(file)
-        proof one_more_update(packed, updates, file, updates[at], updated)
-        waiting.push_unique(updated)
+        if updates[at].link().end != start { is_end = false }
+        @waiting.push_unique(updated)
       }
     }
 
-    if is_wanted(file) { found = file }
+    return Visited { bytes: file, fingerprint: start, is_end }
   }
 
-  found
+  none
 }
 
 fn Sent.parse(self) -> Update fails BadUpdate {

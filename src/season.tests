@@ -186,3 +186,15 @@ test "an update that was sent earlier joins up with a new one" {
   stick = season.updates + [Sent { bytes: saved_update, name: "saved" }]
   expect catch_up(saved_start, stick) == season.latest()
 }
+
+test "two models' files have the same text unless any one pair differs" {
+  var pairs = samples.pairs(batch_size + 2)
+  packings = packer.pack(samples.file_of(pairs))
+  expect have_same_text(packings.separate.bytes, packings.arabic_first.bytes)
+
+  pairs[each(0, batch_size - 1, batch_size + 1)].arabic.push('!')
+  expect not have_same_text(
+    packings.separate.bytes,
+    packer.pack(samples.file_of(pairs)).arabic_first.bytes,
+  )
+}
