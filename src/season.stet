@@ -1,7 +1,7 @@
 // What `apply` does with a season's updates, from bytes to bytes.
 part proofs/season
 
-import ./archive
+import ./archive { Archive }
 import ./codec { batch_size }
 import ./history { Link }
 import ./update { DamagedUpdate, NotAnUpdate, Update, fingerprint }
@@ -18,6 +18,10 @@ pub table Flaw | message: LogLine {
 }
 
 pub data BadUpdate { name: Text, flaw: Flaw }
+
+// An update's file, and what it says.
+type Parsed { sent: read Sent, contents: Update }
+  claim update.parse(@sent.bytes) returns given and given == @contents
 
 // Naming the updates in another order never gives another file.
 pub proof fn order_is_ignored(packed: [u8], updates: [Sent], reordered: [Sent]) {
@@ -47,7 +51,7 @@ pub fn catch_up(packed: [u8], updates: [Sent]) -> List<u8> {
     }
   }
 
-  // One update is taken and refused as it always was.
+  // With one update it does just what `updater.apply` does, which the claims about `diff` rely on.
   claim if updates.size == 1 {
     if updater.apply(packed, updates[0].bytes) returns file {
       succeeds and result == file
@@ -59,24 +63,36 @@ pub fn catch_up(packed: [u8], updates: [Sent]) -> List<u8> {
   // Several give what some of them would one at a time, and count only in their sorted order.
   claim if succeeds and updates.size > 1 { is_made_from(result, packed, updates) }
   claim if succeeds and updates.size > 1 {
-    follow(packed, updates.sorted()) returns file and result == file
+    parse_all(updates) returns parsed
+      and follow(packed, in_fixed_order(parsed)) returns file
+      and result == file
   }
 
+  sections = archive.parse(packed)
+  parsed = parse_all(updates)
+
   // One update needs no putting in order, and has its own words for "already" and "different".
-  if updates is [only] { return only.apply(packed) }
-
-  _ = archive.parse(packed)
-  for sent in updates { _ = sent.link() }
-
-  // Forged updates could make two files with one fingerprint. Sorting keeps the order in which
-  // they were named from choosing between those.
-  follow(packed, updates.sorted())
+  if parsed is [only] { return only.apply(packed, sections) }
+  follow(packed, in_fixed_order(parsed))
 }
 
-fn follow(packed: [u8], updates: [Sent]) -> List<u8> {
-  claim if succeeds { is_made_from(result, packed, updates) }
+fn parse_all(updates: [Sent]) -> List<Parsed> {
+  claim if succeeds { files_of(result) == updates }
+
+  updates.map(sent => sent.parse())
+}
+
+// Forged updates could make two files with one fingerprint. Sorting keeps the order in which they
+// were named from choosing between those.
+fn in_fixed_order(take updates: List<Parsed>) -> List<Parsed> {
+  updates.sort_by(each => (each.sent.bytes[..], each.sent.name[..]))
+  updates
+}
+
+fn follow(packed: [u8], updates: [Parsed]) -> List<u8> {
+  claim if succeeds { is_made_from(result, packed, files_of(updates)) }
   claim every weeks: List<u64> {
-    if history.are_whole_season(links_of(updates), weeks) {
+    if history.are_whole_season(links_of(files_of(updates)), weeks) {
       if succeeds {
         fingerprint(result) == weeks.last()
       } else if fails history.Refusal.up_to_date or fails updater.AlreadyApplied(_) {
@@ -89,7 +105,7 @@ fn follow(packed: [u8], updates: [Sent]) -> List<u8> {
   ends = apply_all(packed, updates)
   latest_fingerprint = history.latest_fingerprint(
     fingerprint(packed),
-    updates.map(sent => sent.link()),
+    updates.map(each => Link { start: each.contents.start, end: each.contents.end }),
     (end, circle) => repeats_text(ends[end], circle, packed, updates),
   )
   ends[latest_fingerprint]
@@ -97,9 +113,9 @@ fn follow(packed: [u8], updates: [Sent]) -> List<u8> {
 
 // Applies every update that follows from the packed file. Returns the files that none of them
 // changes any further, by their fingerprints.
-fn apply_all(packed: [u8], updates: [Sent]) -> Map<u64, List<u8>> {
+fn apply_all(packed: [u8], updates: [Parsed]) -> Map<u64, List<u8>> {
   var walk = Walk(packed, updates), ends = Map<u64, List<u8>>()
-  while walk.next(updates) is some(file) {
+  while walk.next() is some(file) {
     if file.is_end { ends[file.fingerprint] = file.bytes }
   }
 
@@ -107,12 +123,12 @@ fn apply_all(packed: [u8], updates: [Sent]) -> Map<u64, List<u8>> {
 }
 
 // Whether a file has the same text as any of the circle's files.
-fn repeats_text(file: [u8], circle: Set<u64>, packed: [u8], updates: [Sent]) -> Bool {
+fn repeats_text(file: [u8], circle: Set<u64>, packed: [u8], updates: [Parsed]) -> Bool {
   // An aircraft that's past the circle can make its files only from a whole update.
-  parsed = updates.map(sent => sent.parse())
-  start = parsed.first_where(each => each.kind == :whole and circle.has(each.end))?.body else packed
-  var walk = Walk(start, updates), is_repeated = false
-  while walk.next(updates) is some(other) {
+  whole =
+    updates.first_where(each => each.contents.kind == :whole and circle.has(each.contents.end))
+  var walk = Walk(whole?.contents.body else packed, updates), is_repeated = false
+  while walk.next() is some(other) {
     if circle.has(other.fingerprint) and have_same_text(other.bytes, file) { is_repeated = true }
   }
 
@@ -139,6 +155,7 @@ fn have_same_text(one: [u8], other: [u8]) -> Bool {
 // Visits a packed file, and each that the updates make of it, once. It keeps no file whose updates
 // have been applied, so a long season takes little memory.
 type Walk {
+  updates: [Parsed],
   by_start: Map<u64, List<Int>>,  // the positions of the updates that start from each file
   waiting: List<List<u8>>,
   seen: Set<u64>,
@@ -147,13 +164,12 @@ type Walk {
 // `is_end` says that no update changes this file.
 data Visited { bytes: List<u8>, fingerprint: u64, is_end: Bool }
 
-fn Walk.new(start: [u8], updates: [Sent]) -> Walk {
-  links = updates.map(sent => sent.link())
-  by_start = List.filled_by(links.size, at => at).group_by(at => links[at].start)
-  Walk { by_start, waiting: [start.list()], seen: Set() }
+fn Walk.new(start: [u8], updates: [Parsed]) -> Walk {
+  by_start = List.filled_by(updates.size, at => at).group_by(at => updates[at].contents.start)
+  Walk { updates, by_start, waiting: [start.list()], seen: Set() }
 }
 
-fn Walk.next(edit self, updates: [Sent]) -> Visited? {
+fn Walk.next(edit self) -> Visited? {
   while @waiting.pop() is some(file) {
     start = fingerprint(file)
     if @seen.has(start) { continue }
@@ -161,10 +177,11 @@ fn Walk.next(edit self, updates: [Sent]) -> Visited? {
 
     var is_end = true
     if @by_start.get(start) is some(positions) {
+      sections = archive.parse(file)
       for at in positions {
-        updated = updates[at].apply(file)
-        if updates[at].link().end != start { is_end = false }
+        updated = @updates[at].apply(file, sections)
         @waiting.push_unique(updated)
+        if @updates[at].contents.end != start { is_end = false }
       }
     }
 
@@ -174,25 +191,20 @@ fn Walk.next(edit self, updates: [Sent]) -> Visited? {
   none
 }
 
-fn Sent.parse(self) -> Update fails BadUpdate {
-  update.parse(@bytes) catch failure {
+fn Sent.parse(self) -> Parsed fails BadUpdate {
+  contents = update.parse(@bytes) catch failure {
     match failure {
       NotAnUpdate(_) => fail @refusal(:wrong_kind)
       DamagedUpdate(_) => fail @refusal(:damaged)
     }
   }
+
+  Parsed { sent: self, contents }
 }
 
-fn Sent.link(self) -> Link fails BadUpdate {
-  parsed = @parse()
-  Link { start: parsed.start, end: parsed.end }
-}
-
-fn Sent.apply(self, packed: [u8]) -> List<u8> {
-  {
-    updater.apply(packed, @bytes) catch NotAnUpdate(_) { fail @refusal(:wrong_kind) }
-  } catch DamagedUpdate(_) {
-    fail @refusal(:damaged)
+fn Parsed.apply(self, packed: [u8], sections: Archive) -> List<u8> {
+  updater.apply_parsed(packed, sections, @contents) catch DamagedUpdate(_) {
+    fail @sent.refusal(:damaged)
   }
 }
 

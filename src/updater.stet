@@ -1,6 +1,6 @@
 // What `diff` and `apply` do, from bytes to bytes.
 import crc
-import ./archive
+import ./archive { Archive }
 import ./changes { Changes }
 import ./codec { Codec }
 import ./comparison { Counts }
@@ -110,7 +110,12 @@ pub fn apply(packed: [u8], sent: [u8]) -> List<u8> {
   }
 
   sections = archive.parse(packed)
-  Update { start, end, kind, body } = update.parse(sent)
+  apply_parsed(packed, sections, update.parse(sent))
+}
+
+// For a caller that has parsed both files already. `sections` are the packed file's.
+pub fn apply_parsed(packed: [u8], sections: Archive, given: Update) -> List<u8> {
+  Update { start, end, kind, body } = given
 
   // The start comes first, since an update that changes nothing has it as its result too.
   on_board = fingerprint(packed)

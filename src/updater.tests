@@ -1,4 +1,4 @@
-import ./archive { Archive, NotAnArchive }
+import ./archive { NotAnArchive }
 import ./formats { Format }
 import ./samples
 import ./update { NotAnUpdate }

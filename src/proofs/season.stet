@@ -5,6 +5,8 @@ spec fn are_sound(packed: [u8], updates: [Sent]) -> Bool {
   archive.parse(packed) succeeds and every sent in updates { update.parse(sent.bytes) succeeds }
 }
 
+spec fn files_of(updates: [Parsed]) -> List<Sent> { updates.map(each => each.sent) }
+
 spec fn links_of(updates: [Sent]) -> List<Link> {
   updates.filter_map(sent => if update.parse(sent.bytes) returns given {
     some(Link { start: given.start, end: given.end })
