@@ -68,14 +68,14 @@ pub fn catch_up(packed: [u8], updates: [Sent]) -> List<u8> {
       and result == file
   }
 
-  sections = archive.parse(packed)
-  parsed = parse_all(updates)
-
   // One update needs no putting in order, and has its own words for "already" and "different".
-  if parsed is [only] { return only.apply(packed, sections) }
-  follow(packed, in_fixed_order(parsed))
+  if updates is [only] { return only.apply(packed) }
+
+  _ = archive.parse(packed)
+  follow(packed, in_fixed_order(parse_all(updates)))
 }
 
+// It goes in the order that they were named in, so the first bad one is reported.
 fn parse_all(updates: [Sent]) -> List<Parsed> {
   claim if succeeds { files_of(result) == updates }
 
@@ -85,7 +85,11 @@ fn parse_all(updates: [Sent]) -> List<Parsed> {
 // Forged updates could make two files with one fingerprint. Sorting keeps the order in which they
 // were named from choosing between those.
 fn in_fixed_order(take updates: List<Parsed>) -> List<Parsed> {
+  claim files_of(result) == files_of(old updates).sorted()
+
   updates.sort_by(each => (each.sent.bytes[..], each.sent.name[..]))
+  proof permutation_map(updates, old updates, each => each.sent)
+  proof permutation_sorted(files_of(updates), files_of(old updates).sorted(), (a, b) => a < b)
   updates
 }
 
@@ -95,17 +99,20 @@ fn follow(packed: [u8], updates: [Parsed]) -> List<u8> {
     if history.are_whole_season(links_of(files_of(updates)), weeks) {
       if succeeds {
         fingerprint(result) == weeks.last()
-      } else if fails history.Refusal.up_to_date or fails updater.AlreadyApplied(_) {
+      } else if fails history.Refusal.up_to_date {
         fingerprint(packed) == weeks.last()
       }
     }
   }
 
+  links = updates.map(each => Link { start: each.contents.start, end: each.contents.end })
+  prove links == links_of(files_of(updates))
+
   // This comes ahead of any other refusal, since some damage only shows when an update is applied.
   ends = apply_all(packed, updates)
   latest_fingerprint = history.latest_fingerprint(
     fingerprint(packed),
-    updates.map(each => Link { start: each.contents.start, end: each.contents.end }),
+    links,
     (end, circle) => repeats_text(ends[end], circle, packed, updates),
   )
   ends[latest_fingerprint]
@@ -114,8 +121,19 @@ fn follow(packed: [u8], updates: [Parsed]) -> List<u8> {
 // Applies every update that follows from the packed file. Returns the files that none of them
 // changes any further, by their fingerprints.
 fn apply_all(packed: [u8], updates: [Parsed]) -> Map<u64, List<u8>> {
+  claim if succeeds {
+    every end, file in result {
+      fingerprint(file) == end and is_made_from(file, packed, files_of(updates))
+    }
+  }
+
   var walk = Walk(packed, updates), ends = Map<u64, List<u8>>()
   while walk.next() is some(file) {
+    invariant walk.first == packed and identical(walk.updates, updates)
+    invariant every end, each in ends {
+      fingerprint(each) == end and is_made_from(each, packed, files_of(updates))
+    }
+
     if file.is_end { ends[file.fingerprint] = file.bytes }
   }
 
@@ -155,21 +173,33 @@ fn have_same_text(one: [u8], other: [u8]) -> Bool {
 // Visits a packed file, and each that the updates make of it, once. It keeps no file whose updates
 // have been applied, so a long season takes little memory.
 type Walk {
+  first: [u8],
   updates: [Parsed],
   by_start: Map<u64, List<Int>>,  // the positions of the updates that start from each file
   waiting: List<List<u8>>,
   seen: Set<u64>,
 }
+  claim every file in @waiting { is_made_from(file, @first, files_of(@updates)) }
+  claim every start, positions in @by_start {
+    every at in positions {
+      0 <= at < @updates.size and @updates[at].contents.start == start
+    }
+  }
 
 // `is_end` says that no update changes this file.
 data Visited { bytes: List<u8>, fingerprint: u64, is_end: Bool }
 
-fn Walk.new(start: [u8], updates: [Parsed]) -> Walk {
+fn Walk.new(first: [u8], updates: [Parsed]) -> Walk {
   by_start = List.filled_by(updates.size, at => at).group_by(at => updates[at].contents.start)
-  Walk { updates, by_start, waiting: [start.list()], seen: Set() }
+  Walk { first, updates, by_start, waiting: [first.list()], seen: Set() }
 }
 
 fn Walk.next(edit self) -> Visited? {
+  claim if succeeds and result is some(file) {
+    file.fingerprint == fingerprint(file.bytes)
+      and is_made_from(file.bytes, @first, files_of(@updates))
+  }
+
   while @waiting.pop() is some(file) {
     start = fingerprint(file)
     if @seen.has(start) { continue }
@@ -179,7 +209,8 @@ fn Walk.next(edit self) -> Visited? {
     if @by_start.get(start) is some(positions) {
       sections = archive.parse(file)
       for at in positions {
-        updated = @updates[at].apply(file, sections)
+        updated = @updates[at].apply(sections)
+        proof one_more_update(@first, files_of(@updates), file, @updates[at].sent, updated)
         @waiting.push_unique(updated)
         if @updates[at].contents.end != start { is_end = false }
       }
@@ -202,10 +233,16 @@ fn Sent.parse(self) -> Parsed fails BadUpdate {
   Parsed { sent: self, contents }
 }
 
-fn Parsed.apply(self, packed: [u8], sections: Archive) -> List<u8> {
-  updater.apply_parsed(packed, sections, @contents) catch DamagedUpdate(_) {
-    fail @sent.refusal(:damaged)
+fn Sent.apply(self, packed: [u8]) -> List<u8> {
+  {
+    updater.apply(packed, @bytes) catch NotAnUpdate(_) { fail @refusal(:wrong_kind) }
+  } catch DamagedUpdate(_) {
+    fail @refusal(:damaged)
   }
+}
+
+fn Parsed.apply(self, start: Archive) -> List<u8> fails BadUpdate {
+  updater.result_of(@contents, start) catch DamagedUpdate(_) { fail @sent.refusal(:damaged) }
 }
 
 fn Sent.refusal(self, flaw: Flaw) -> BadUpdate { BadUpdate { name: @name, flaw } }

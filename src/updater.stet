@@ -110,25 +110,25 @@ pub fn apply(packed: [u8], sent: [u8]) -> List<u8> {
   }
 
   sections = archive.parse(packed)
-  apply_parsed(packed, sections, update.parse(sent))
-}
-
-// For a caller that has parsed both files already. `sections` are the packed file's.
-pub fn apply_parsed(packed: [u8], sections: Archive, given: Update) -> List<u8> {
-  Update { start, end, kind, body } = given
+  given = update.parse(sent)
 
   // The start comes first, since an update that changes nothing has it as its result too.
   on_board = fingerprint(packed)
-  if on_board != start {
-    if on_board == end { fail AlreadyApplied {} }
+  if on_board != given.start {
+    if on_board == given.end { fail AlreadyApplied {} }
     fail DifferentFile {}
   }
 
-  updated = match kind {
-    :changes => changes.parse(body).apply(sections) catch Damaged(_) { fail DamagedUpdate {} }
-    :whole => body.list()
+  result_of(given, sections)
+}
+
+// The file that an update makes. The caller has to have matched `start` to it by its fingerprint.
+pub fn result_of(given: Update, start: Archive) -> List<u8> fails DamagedUpdate {
+  updated = match given.kind {
+    :changes => changes.parse(given.body).apply(start) catch Damaged(_) { fail DamagedUpdate {} }
+    :whole => given.body.list()
   }
 
-  if fingerprint(updated) != end { fail DamagedUpdate {} }
+  if fingerprint(updated) != given.end { fail DamagedUpdate {} }
   updated
 }
