@@ -240,7 +240,7 @@ The two files that aren't written aren't checked.
 - That files packed earlier give the same texts. The proofs are about one version of the program, and
   the checksum covers the packed bytes and not the text. So five files of each format are kept in
   test/saved, and every Unicode character is held to the kind that each format gives it. Files and
-  updates from an empty and a UTF-16 text are in test/saved_refused.
+  updates from an empty and a UTF-16 text are in test/saved/empty_or_utf16.
 - That a cut is refused, and that a forged file with a right checksum causes no panic. Such a file
   can decode to other text, and a small one can use up all the memory.
 

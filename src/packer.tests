@@ -2,23 +2,8 @@ import crc
 import ./formats { Format }
 import ./range
 import ./samples { NumberStyle }
+import ./saved
 import ./source { Source }
-
-const saved_files = embed "../test/saved/"
-const saved_plain: [u8] = embed "../test/saved/cabin.tsv"
-const saved_numbers: [u8] = embed "../test/saved/numbers.tsv"
-
-// A file as it was packed when that format was the newest. Never pack one of these again.
-fn saved(name: Str, format: Format) -> List<u8> {
-  path = match format {
-    :ppk1 => "{name}.ppk"
-    :ppk2 => "ppk2/{name}.ppk"
-  }
-
-  (_, bytes) = saved_files.first_where(file => file.0 == path) else panic("a saved file is missing")
-  expect archive.parse(bytes).format == format
-  bytes
-}
 
 table Piece   | bytes: List<u8> {
   tea         | "tea".bytes
@@ -142,27 +127,27 @@ test "texts that have nothing to do with each other are coded separately" {
 // Any change to the tokens, the speller or the predictor changes the format. If one of these fails,
 // files that were packed earlier would be misread, so add a Format, and make the change only in it.
 test "a file that was packed earlier still unpacks" {
-  expect unpack(saved("cabin", each(Format.all))) == saved_plain
+  expect unpack(saved.packed("cabin", each(Format.all))) == saved.text("cabin")
 }
 
 // This one has Arabic first, a large vocabulary, a pair that's longer than the predictor's reach,
 // and the characters at each edge of `tokens.kind_of_code`.
 test "so does one that uses more of the format" {
   format = each(Format.all)
-  packed = saved("varied", format)
+  packed = saved.packed("varied", format)
   expect codec.parse(archive.parse(packed).model, format).plan == :arabic_first
   plain = unpack(packed)
   expect (plain.size, crc.crc32(0, plain)) == (51_355, 0xe189_0985)
 }
 
 test "so does one with an Arabic decimal sign inside a number" {
-  expect unpack(saved("tea", each(Format.all))).utf8() == "Tea 3.5\tشاي ٣٫٥\n"
+  expect unpack(saved.packed("tea", each(Format.all))).utf8() == "Tea 3.5\tشاي ٣٫٥\n"
 }
 
 test "so does one with numbers and codes of many forms, whole or a pair at a time" {
-  packed = saved("numbers", each(Format.all))
-  expect unpack(packed) == saved_numbers
-  for at, pair in corpus.parse(saved_numbers).pairs {
+  packed = saved.packed("numbers", each(Format.all))
+  expect unpack(packed) == saved.text("numbers")
+  for at, pair in corpus.parse(saved.text("numbers")).pairs {
     expect get(packed, [at + 1]) == samples.file_of([pair])
   }
 }
@@ -188,17 +173,17 @@ fn character_lines() -> List<u8> {
 }
 
 test "so does one with every byte, and every Latin-1 and Arabic character" {
-  expect unpack(saved("characters", each(Format.all))) == character_lines()
+  expect unpack(saved.packed("characters", each(Format.all))) == character_lines()
 }
 
 // The first version of the program takes any file that starts with "PPK1" for one that it can read.
 test "a new file has a magic number that older programs refuse" {
-  expect pack(saved_numbers).by_plan(each(Plan.all)).bytes.starts_with("PPK2")
+  expect pack(saved.text("numbers")).by_plan(each(Plan.all)).bytes.starts_with("PPK2")
 }
 
 // The checksum stops accidents, so this makes it right again, to reach the code behind it.
 test "a forged file is refused or decoded, with no crash" (edits: List<(u16, u8)>) {
-  packed = saved("cabin", each(Format.all))
+  packed = saved.packed("cabin", each(Format.all))
   var forged = copy packed[..packed.size - 4]
   for (at, byte) in edits.first_items(3) { forged[4 + Int(at) * 31 % (forged.size - 4)] = byte }
   forged.put_le32(crc.crc32(0, forged))
@@ -207,15 +192,15 @@ test "a forged file is refused or decoded, with no crash" (edits: List<(u16, u8)
 
 test "any bytes at all are refused or decoded as a record, with no crash" (record: List<u8>) {
   format = each(Format.all)
-  coder = codec.parse(archive.parse(saved("cabin", format)).model, format)
+  coder = codec.parse(archive.parse(saved.packed("cabin", format)).model, format)
   _ = coder.decode([record[..]]) catch range.Damaged(_) { return }
 }
 
 test "the check before writing refuses a wrong or damaged file" {
-  packed = saved("cabin", each(Format.all))
-  expect unpacks_to(packed, saved_plain)
-  expect not unpacks_to(packed, saved_plain[..saved_plain.size - 1])
-  expect not unpacks_to(packed[..packed.size - 1], saved_plain)
+  (packed, text) = (saved.packed("cabin", each(Format.all)), saved.text("cabin"))
+  expect unpacks_to(packed, text)
+  expect not unpacks_to(packed, text[..text.size - 1])
+  expect not unpacks_to(packed[..packed.size - 1], text)
 }
 
 test "a pair is the same after any other, and on either side of a batch's end" {
@@ -234,7 +219,7 @@ test "the check refuses a file that has the right bytes in the wrong pairs" {
 // An update adds records to a file of any format, whose model knows only that format's tokens.
 test "a pair is coded with an earlier file's model just as it was then" {
   format = each(Format.all)
-  sections = archive.parse(saved(each("cabin", "numbers", "characters"), format))
+  sections = archive.parse(saved.packed(each("cabin", "numbers", "characters"), format))
   coder = codec.parse(sections.model, format)
   expect coder.encode(coder.decode(sections.records))
     == sections.records.map(record => record.list())

@@ -5,6 +5,7 @@ import ./history { Refusal }
 import ./packer
 import ./range { Damaged }
 import ./samples
+import ./saved
 import ./update { Kind }
 import ./updater { AlreadyApplied, DifferentFile }
 
@@ -177,14 +178,12 @@ test "a bad body under a right checksum is named too, even beside a good copy or
   }
 }
 
-const saved_start: [u8] = embed "../test/saved/cabin.ppk"
-const saved_update: [u8] = embed "../test/saved/changes.update"
-
 test "an update that was sent earlier joins up with a new one" {
-  var season = Season { files: [updater.apply(saved_start, saved_update)] }
+  (packed, sent) = (saved.packed("cabin", :ppk1), saved.update("changes"))
+  var season = Season { files: [updater.apply(packed, sent)] }
   season.add(menu)
-  stick = season.updates + [Sent { bytes: saved_update, name: "saved" }]
-  expect catch_up(saved_start, stick) == season.latest()
+  stick = season.updates + [Sent { bytes: sent, name: "saved" }]
+  expect catch_up(packed, stick) == season.latest()
 }
 
 test "two models' files have the same text unless any one pair differs" {

@@ -1,6 +1,7 @@
 import ./archive { NotAnArchive }
 import ./formats { Format }
 import ./samples
+import ./saved
 import ./update { NotAnUpdate }
 
 fn pack(input: [u8]) -> List<u8> { packer.pack(input).best().bytes }
@@ -33,7 +34,7 @@ fn Week.text(self) -> List<u8> {
 
 // An aircraft can still have an empty file from an earlier program.
 fn Week.packed(self) -> List<u8> {
-  if @lines.is_empty() { saved_empty.list() } else { pack(@text()) }
+  if @lines.is_empty() { saved.empty_or_utf16("empty.ppk").list() } else { pack(@text()) }
 }
 
 type Updates = List<(Week, Kind)> where it.size <= 4
@@ -97,11 +98,9 @@ test "on a tie the changes are written" {
   expect made.best().kind == kind
 }
 
-const saved_files = embed "../test/saved/"
-
 test "any saved file keeps its model and its format, and its bytes if nothing changes" {
   set_time_limit(120s)
-  (_, packed) = each(saved_files.filter(file => file.0.ends_with(".ppk")))
+  packed = saved.packed(each(saved.names), each(Format.all))
   text = packer.unpack(packed)
   expect apply(packed, diff(packed, text).best().bytes) == packed
 
@@ -112,34 +111,24 @@ test "any saved file keeps its model and its format, and its bytes if nothing ch
   expect packer.unpack(updated) == longer
 }
 
-fn saved(path: Str) -> List<u8> {
-  (_, bytes) = saved_files.first_where(file => file.0 == path) else panic("a saved file is missing")
-  bytes
-}
-
 // An aircraft's program may be older or newer than the one that makes its update, and both have to
 // come to the same bytes. Never make these two again.
 test "an update that was made earlier still gives the same file" {
-  pairs = corpus.parse(saved("cabin.tsv")).pairs
+  pairs = corpus.parse(saved.text("cabin")).pairs
   karak = samples.pair("Saffron karak 250ml", "كرك بالزعفران ٢٥٠ مل")
-  expect packer.unpack(apply(saved("cabin.ppk"), saved("changes.update")))
+  expect packer.unpack(apply(saved.packed("cabin", :ppk1), saved.update("changes")))
     == samples.file_of(pairs[..30] + [karak] + pairs[10..])
-  expect apply(saved("tea.ppk"), saved("whole.update")) == saved("ppk2/cabin.ppk")
+  expect apply(saved.packed("tea", :ppk1), saved.update("whole")) == saved.packed("cabin", :ppk2)
 }
-
-// These were made while `pack` and `diff` took such texts, and can't be made again.
-const saved_empty: [u8] = embed "../test/saved_refused/empty.ppk"
-const saved_utf16: [u8] = embed "../test/saved_refused/utf16.ppk"
-const saved_to_empty: [u8] = embed "../test/saved_refused/to_empty.update"
-const saved_to_utf16: [u8] = embed "../test/saved_refused/to_utf16.update"
 
 test "files and updates that were made from an empty or a UTF-16 text still work" {
   wide = samples.utf16("Tea\tشاي\r\nCoffee\tقهوة\r\nDates\tتمر")
-  expect packer.unpack(saved_empty) == [] and packer.unpack(saved_utf16) == wide
-  expect packer.get(saved_utf16, [1, 2, 3]) == wide + ['\n']
-  expect packer.unpack(apply(saved_empty, saved_to_utf16)) == wide
-  expect packer.unpack(apply(saved_utf16, saved_to_empty)) == []
-  for packed in [saved_empty, saved_utf16] {
+  (empty, utf16) = (saved.empty_or_utf16("empty.ppk"), saved.empty_or_utf16("utf16.ppk"))
+  expect packer.unpack(empty) == [] and packer.unpack(utf16) == wide
+  expect packer.get(utf16, [1, 2, 3]) == wide + ['\n']
+  expect packer.unpack(apply(empty, saved.empty_or_utf16("to_utf16.update"))) == wide
+  expect packer.unpack(apply(utf16, saved.empty_or_utf16("to_empty.update"))) == []
+  for packed in [empty, utf16] {
     sent = diff(packed, menu).of_kind(each(Kind.all)).bytes
     expect packer.unpack(apply(packed, sent)) == menu.bytes
   }
@@ -215,6 +204,6 @@ test "pack and diff refuse any text in UTF-16 as that, whatever its lines" (
 ) {
   wide = samples.utf16(week.text().utf8_lossy() + rest, is_big_endian)
   expect pack(wide) fails corpus.Refusal(refusal) and "{refusal.message}".contains("UTF-16")
-  expect diff(saved_empty, wide) fails corpus.Refusal(refusal)
+  expect diff(saved.empty_or_utf16("empty.ppk"), wide) fails corpus.Refusal(refusal)
     and "{refusal.message}".contains("UTF-16")
 }
