@@ -31,16 +31,13 @@ fn Packings.by_plan(self, plan: Plan) -> read Packing {
 }
 
 fn check_every_plan(input: [u8]) {
-  if input.is_empty() {
-    expect pack(input) fails corpus.Refusal.empty
-    return
-  }
-
   packings = pack(input)
   for plan in Plan.all { expect unpack(packings.by_plan(plan).bytes) == input }
 }
 
-test "both texts come back byte for byte" (lines: List<(List<Piece>, List<Piece>)>) {
+type LinesOfPieces = List<(List<Piece>, List<Piece>)> where it.size > 0
+
+test "both texts come back byte for byte" (lines: LinesOfPieces) {
   pairs =
     lines.map(((english, arabic)) => Pair { english: text_of(english), arabic: text_of(arabic) })
   check_every_plan(samples.file_of(pairs))
@@ -62,9 +59,9 @@ fn line_of(numbers: Written) -> Text {
   numbers.map(((number, style)) => style.write(number.digits)).join("")
 }
 
-test "numbers come back as written, even where the texts disagree" (
-  lines: List<(Written, Written)>,
-) {
+type LinesOfNumbers = List<(Written, Written)> where it.size > 0
+
+test "numbers come back as written, even where the texts disagree" (lines: LinesOfNumbers) {
   pairs = lines.map(((english, arabic)) => samples.pair(line_of(english), line_of(arabic)))
   check_every_plan(samples.file_of(pairs))
 }
@@ -80,10 +77,12 @@ test "a pair decodes when every other pair's bytes are gone" {
   }
 }
 
-test "files with next to nothing in them come back, and one with nothing is refused" {
-  input = each("", "\t", "\t\n", "\t\n\t\n\t", "a\t", "\tب")
+test "files with next to nothing in them come back" {
+  input = each("\t", "\t\n", "\t\n\t\n\t", "a\t", "\tب")
   check_every_plan(input)
 }
+
+test "an empty text is refused" { expect pack("") fails corpus.Refusal.empty }
 
 test "the choice counts the model, and not just the pairs" {
   packings = Packings {

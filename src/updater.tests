@@ -32,24 +32,13 @@ fn Week.text(self) -> List<u8> {
   text
 }
 
-// An aircraft can still have an empty file from an earlier program.
-fn Week.packed(self) -> List<u8> {
-  if @lines.is_empty() { saved.empty_or_utf16("empty.ppk").list() } else { pack(@text()) }
-}
+type WeekWithPairs = Week where it.lines.size > 0
 
-type Updates = List<(Week, Kind)> where it.size <= 4
+type Updates = List<(WeekWithPairs, Kind)> where it.size <= 4
 
-test "after any updates of either kind, the latest text comes back, whole or a pair at a time" (
-  first: Week,
-  updates: Updates,
-) {
-  var packed = first.packed(), lines = first.lines
+// Sends each week in turn, starting from a packed file with these lines.
+fn check_updates(take packed: List<u8>, take lines: List<Line>, updates: Updates) {
   for (week, kind) in updates {
-    if week.lines.is_empty() {
-      expect diff(packed, week.text()) fails corpus.Refusal.empty
-      continue
-    }
-
     made = diff(packed, week.text())
     kept = week.lines.count(line => lines.has(line))
     dropped = lines.count(line => not week.lines.has(line))
@@ -67,13 +56,25 @@ test "after any updates of either kind, the latest text comes back, whole or a p
   }
 }
 
-test "an update that changes nothing is small, and gives the old file" (week: Week) {
-  packed = week.packed()
-  if week.lines.is_empty() {
-    expect diff(packed, week.text()) fails corpus.Refusal.empty
-    return
-  }
+test "after any updates of either kind, the latest text comes back, whole or a pair at a time" (
+  first: WeekWithPairs,
+  updates: Updates,
+) {
+  check_updates(pack(first.text()), first.lines, updates)
+}
 
+test "so it does from an empty file that an earlier program packed" (updates: Updates) {
+  check_updates(saved.empty_or_utf16("empty.ppk"), [], updates)
+}
+
+test "no file is updated to an empty text, even an empty one" (week: WeekWithPairs) {
+  for packed in [pack(week.text()), saved.empty_or_utf16("empty.ppk")] {
+    expect diff(packed, "") fails corpus.Refusal.empty
+  }
+}
+
+test "an update that changes nothing is small, and gives the old file" (week: WeekWithPairs) {
+  packed = pack(week.text())
   sent = diff(packed, week.text()).best().bytes
   expect sent.size <= 64
   expect apply(packed, sent) == packed
