@@ -72,15 +72,21 @@ test "a file with one of a circle's texts is no way out of it, even once it's on
   }
 }
 
-test "a season that ends on an earlier file is refused" {
-  links =
-    links_of(each("xa ab ba", "xa ab ba ba", "xa ab ba ab ba", "xa ab ba xa ab ba", "xa ab ba aa"))
-  for on_board in "xab".bytes { expect latest(on_board, links) fails Refusal.circular }
-}
-
-test "a circle is refused where two seasons with different ends have the same updates" {
-  links = links_of(each("ab ba", "ab ba ac ca", "ab ba ab", "xa ab ba ab"))
-  for on_board in "ab".bytes { expect latest(on_board, links) fails Refusal.circular }
+test "updates that end in a circle are refused, whichever of their files is on board" {
+  links = links_of(
+    each(
+      "ab ba",
+      "ab ba ab",
+      "ab ba ac ca",
+      "xa ab ba",
+      "xa ab ba aa",
+      "xa ab ba ab",
+      "xa ab ba ba",
+      "xa ab ba ab ba",
+      "xa ab ba xa ab ba",
+    )
+  )
+  for link in links { expect latest(link.start, links) fails Refusal.circular }
 }
 
 // Every way to go from one of four files to another, or to the same one, for this many weeks.
