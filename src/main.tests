@@ -172,25 +172,50 @@ const second_week = """
   Tea\tشاي
   """
 
-// Starts with the first week's packed file, and the update to the second week.
-fn with_update(scene: fn()) {
-  scenarios.run(
-    main,
-    autostart: false,
-    files: [("week1.tsv", first_week), ("week2.tsv", second_week)],
-    () => {
-      expect run_command("pack week1.tsv -o week1.ppk").exit_code == 0
-      expect run_command("diff week1.ppk week2.tsv -o week2.update").exit_code == 0
-      scene()
-    },
-  )
+const third_week = """
+  Dates\tتمر
+  Tea\tشاي
+  Lamb machboos\tمجبوس لحم
+  Juice QAR15\tعصير ١٥ ريال
+  Flight QR7\tالرحلة \u{200e}QR7
+
+  """
+
+// Starts with four weeks' texts and packed files, from week1.tsv and week1.ppk on, and the updates
+// between them: 1to2, 2to3 and 3to4.
+fn with_season(scene: fn()) {
+  with_tool(() => {
+    write_file("week1.tsv", first_week)
+    write_file("week2.tsv", second_week)
+    write_file("week3.tsv", third_week)
+    write_file("week4.tsv", "{third_week}Karak\tكرك\n")
+    expect run_command("pack week1.tsv -o week1.ppk").exit_code == 0
+    for week in 2..=4 {
+      send("week{week - 1}.ppk", "week{week}.tsv", "{week - 1}to{week}", "week{week}.ppk")
+    }
+
+    scene()
+  })
+}
+
+// Makes an update from a packed file to a text, and applies it by itself. Each is a file's name.
+fn send(packed: Str, text: Str, update: Str, updated: Str) {
+  expect run_command("diff {packed} {text} -o {update}").exit_code == 0
+  expect run_command("apply {packed} {update} -o {updated}") == CommandResult {}
+}
+
+// Adds updates that skip a week or go back, such as 3to2. Each gives that week's very bytes.
+fn add_updates(weeks: [(Int, Int)]) {
+  for (from, to) in weeks {
+    send("week{from}.ppk", "week{to}.tsv", "{from}to{to}", "again")
+    expect bytes_in("again") == bytes_in("week{to}.ppk")
+  }
 }
 
 fn bytes_in(name: Str) -> List<u8> { read_file_bytes(name) else panic("a file is missing") }
 
 test "an update gives the new text, whole or a pair at a time" with scenarios {
-  with_update(() => {
-    expect run_command("apply week1.ppk week2.update -o week2.ppk") == CommandResult {}
+  with_season(() => {
     expect run_command("unpack week2.ppk") == CommandResult { stdout: second_week }
     expect run_command("get week2.ppk 6 3 1") == CommandResult {
       stdout: "Tea\tشاي\nSaffron karak\tكَرَك بالزعفران\nFlight QR7\tالرحلة \u{200e}QR7\n",
@@ -199,8 +224,7 @@ test "an update gives the new text, whole or a pair at a time" with scenarios {
 }
 
 test "diff reports its counts, and the sizes of the real files" with scenarios {
-  with_update(() => {
-    expect run_command("apply week1.ppk week2.update -o week2.ppk").exit_code == 0
+  with_season(() => {
     expect run_command("pack week2.tsv -o fresh.ppk").exit_code == 0
     expect run_command("diff week1.ppk week2.tsv -o again") == CommandResult {
       stderr: """
@@ -216,21 +240,20 @@ test "diff reports its counts, and the sizes of the real files" with scenarios {
 
 test "an update is refused the second time, and by a file that differs in one price"
     with scenarios {
-  with_update(() => {
-    expect run_command("apply week1.ppk week2.update -o week2.ppk").exit_code == 0
-    expect run_command("apply week2.ppk week2.update -o -")
+  with_season(() => {
+    expect run_command("apply week2.ppk 1to2 -o -")
       == refusal(1, "the packed file already has this update")
 
     write_file("other.tsv", first_week.replace("QAR12", "QAR13").replace("١٢", "١٣"))
     expect run_command("pack other.tsv -o other.ppk").exit_code == 0
-    expect run_command("apply other.ppk week2.update -o -")
+    expect run_command("apply other.ppk 1to2 -o -")
       == refusal(1, "the update was made from a different packed file")
   })
 }
 
 test "either input of diff or apply can be standard input" with scenarios {
-  with_update(() => {
-    (command, second) = each(("diff", "week2.tsv"), ("apply", "week2.update"))
+  with_season(() => {
+    (command, second) = each(("diff", "week2.tsv"), ("apply", "1to2"))
     expect run_command("{command} week1.ppk {second} -o named").exit_code == 0
     expect run_command("{command} - {second} -o one", input: bytes_in("week1.ppk")).exit_code == 0
     expect run_command("{command} week1.ppk - -o other", input: bytes_in(second)).exit_code == 0
@@ -240,30 +263,29 @@ test "either input of diff or apply can be standard input" with scenarios {
 
 test "each mistake with an update has its message and its exit code, and writes nothing"
     with scenarios {
-  with_update(() => {
+  with_season(() => {
     write_file("cut.ppk", bytes_in("week1.ppk")[..40])
-    write_file("cut.update", bytes_in("week2.update")[..40])
+    write_file("cut.update", bytes_in("1to2")[..40])
     not_packed = refusal(1, "that isn't a packed file")
     expect run_command("diff week1.ppk - -o new", input: "a\tb\nc\n")
       == refusal(1, "line 2 has no tab between its English and its Arabic")
     expect run_command("diff cut.ppk week2.tsv -o new") == refusal(1, "the packed file is damaged")
-    expect run_command("apply cut.ppk week2.update -o new")
-      == refusal(1, "the packed file is damaged")
+    expect run_command("apply cut.ppk 1to2 -o new") == refusal(1, "the packed file is damaged")
     expect run_command("apply week1.ppk cut.update -o new")
       == refusal(1, "cut.update: the update is damaged")
     expect run_command("apply week1.ppk week1.ppk -o new")
       == refusal(1, "week1.ppk: that isn't an update")
-    expect run_command("apply week2.update week1.ppk -o new") == not_packed
-    expect run_command("diff week2.update week2.tsv -o new") == not_packed
-    expect run_command("unpack week2.update -o new") == not_packed
-    expect run_command("get week2.update 1") == not_packed
+    expect run_command("apply 1to2 week1.ppk -o new") == not_packed
+    expect run_command("diff 1to2 week2.tsv -o new") == not_packed
+    expect run_command("unpack 1to2 -o new") == not_packed
+    expect run_command("get 1to2 1") == not_packed
     expect read_file_bytes("new") is none
   })
 }
 
 test "diff and apply need an output that's neither input, and two inputs" with scenarios {
-  with_update(() => {
-    (command, second) = each(("diff", "week2.tsv"), ("apply", "week2.update"))
+  with_season(() => {
+    (command, second) = each(("diff", "week2.tsv"), ("apply", "1to2"))
     expect run_command("{command} week1.ppk {second}").exit_code == 2
     expect run_command("{command} - - -o new")
       == refusal(2, "both inputs can't come from one stream")
@@ -277,75 +299,43 @@ test "diff and apply need an output that's neither input, and two inputs" with s
 }
 
 test "whatever fails, the output of diff or apply is the old one or the new one" with scenarios {
-  with_update(() => {
+  with_season(() => {
     write_file("out", "old")
-    check_all_or_nothing(
-      each("diff week1.ppk week2.tsv -o out", "apply week1.ppk week2.update -o out")
-    )
-  })
-}
-
-const third_week = """
-  Dates\tتمر
-  Tea\tشاي
-  Lamb machboos\tمجبوس لحم
-  Juice QAR15\tعصير ١٥ ريال
-  Flight QR7\tالرحلة \u{200e}QR7
-
-  """
-
-// Makes an update from a packed file to a text, and applies it by itself.
-fn send(packed: Str, text: Str, update: Str, updated: Str) {
-  expect run_command("diff {packed} - -o {update}", input: text).exit_code == 0
-  expect run_command("apply {packed} {update} -o {updated}") == CommandResult {}
-}
-
-// Starts with three weeks' packed files, and the updates between them: lamb and then juice.
-fn with_season(scene: fn()) {
-  drinks = "Tea\tشاي\nCoffee 250ml\tقَهْوَة ٢٥٠ مل\n"
-  with_tool(() => {
-    write_file("week1.tsv", "{drinks}Grilled chicken\tدجاج مشوي\n")
-    expect run_command("pack week1.tsv -o week1.ppk").exit_code == 0
-    send("week1.ppk", "{drinks}Lamb machboos\tمجبوس لحم\nDates\tتمر\n", "lamb", "week2.ppk")
-    send("week2.ppk", third_week, "juice", "week3.ppk")
-    scene()
+    check_all_or_nothing(each("diff week1.ppk week2.tsv -o out", "apply week1.ppk 1to2 -o out"))
   })
 }
 
 test "an aircraft catches up from either week, with the updates in any order" with scenarios {
   with_season(() => {
+    write_file("spare", bytes_in("1to2"))  // This name sorts after the next week's.
     for packed in ["week1.ppk", "week2.ppk"] {
-      for updates in ["lamb juice", "juice lamb", "juice lamb ./juice lamb", "juice -"] {
+      for updates in ["1to2 2to3", "2to3 spare", "2to3 1to2 ./2to3 1to2", "2to3 -"] {
         write_file("new", "old")
-        expect run_command("apply {packed} {updates} -o new", input: bytes_in("lamb"))
+        expect run_command("apply {packed} {updates} -o new", input: bytes_in("1to2"))
           == CommandResult {}
         expect bytes_in("new") == bytes_in("week3.ppk")
       }
     }
 
     expect run_command("unpack new") == CommandResult { stdout: third_week }
-    expect run_command("apply week1.ppk lamb lamb -o new") == CommandResult {}
+    expect run_command("apply week1.ppk 1to2 1to2 -o new") == CommandResult {}
     expect bytes_in("new") == bytes_in("week2.ppk")
   })
 }
 
 test "each reason not to catch up has its message, and writes nothing" with scenarios {
   with_season(() => {
-    send("week3.ppk", "{third_week}Karak\tكرك\n", "karak", "week4.ppk")
-    send("week4.ppk", third_week, "no_karak", "week5.ppk")
-    send("week2.ppk", menu, "draft", "draft.ppk")
-    write_file("لحم", bytes_in("lamb")[..30])
+    add_updates([(4, 3)])
+    send("week2.ppk", "menu", "draft", "draft.ppk")
+    write_file("لحم", bytes_in("1to2")[..30])
     for (inputs, message) in [
-      ("week3.ppk juice ./لحم", "./لحم: the update is damaged"),
-      ("week1.ppk lamb juice menu", "menu: that isn't an update"),
-      ("week1.ppk lamb -", "-: that isn't an update"),
-      ("week1.ppk lamb karak", "an update is for a different packed file, or a week is missing"),
-      ("week1.ppk lamb juice draft", "the updates part ways, and end with different packed files"),
-      ("week3.ppk juice lamb", "the packed file already has all of these updates"),
-      (
-        "week4.ppk karak no_karak",
-        "the updates go in a circle, so they can't show which week is last",
-      ),
+      ("week3.ppk 2to3 ./لحم", "./لحم: the update is damaged"),
+      ("week1.ppk 1to2 2to3 menu", "menu: that isn't an update"),
+      ("week1.ppk 1to2 -", "-: that isn't an update"),
+      ("week1.ppk 1to2 3to4", "an update is for a different packed file, or a week is missing"),
+      ("week1.ppk 1to2 2to3 draft", "the updates part ways, and end with different packed files"),
+      ("week3.ppk 2to3 1to2", "the packed file already has all of these updates"),
+      ("week4.ppk 3to4 4to3", "the updates go in a circle, so they can't show which week is last"),
     ] {
       expect run_command("apply {inputs} -o -") == refusal(1, message)
       expect run_command("apply {inputs} -o new") == refusal(1, message)
@@ -357,50 +347,34 @@ test "each reason not to catch up has its message, and writes nothing" with scen
 
 test "apply needs an update, takes one dash, and keeps its output off every update" with scenarios {
   with_season(() => {
-    juice = bytes_in("juice")
+    before = bytes_in("2to3")
     expect run_command("apply week1.ppk -o new").exit_code == 2
-    expect run_command("apply week1.ppk - lamb - -o new")
+    expect run_command("apply week1.ppk - 1to2 - -o new")
       == refusal(2, "both inputs can't come from one stream")
-    expect run_command("apply week1.ppk lamb x -o new")
+    expect run_command("apply week1.ppk 1to2 x -o new")
       == refusal(2, "\"x\": no such file or folder")
-    expect run_command("apply week1.ppk lamb juice -o ./juice")
+    expect run_command("apply week1.ppk 1to2 2to3 -o ./2to3")
       == refusal(2, "the output would overwrite the input")
-    expect read_file_bytes("new") is none and bytes_in("juice") == juice
+    expect read_file_bytes("new") is none and bytes_in("2to3") == before
   })
 }
 
 test "whatever fails, catching up leaves the old output or the finished one" with scenarios {
   with_season(() => {
     write_file("out", "old")
-    check_all_or_nothing("apply week1.ppk juice lamb -o out")
-  })
-}
-
-// Starts with the packed files x, a, b and c, each with one more pair than the last. An update is
-// named for its starting file and its result, so `ba` takes the dates off again.
-fn with_specials(scene: fn()) {
-  x = first_week.replace("Juice QAR12\tعصير ١٢ ريال\n", "")
-  a = "{x}Juice QAR15\tعصير ١٥ ريال\n"
-  b = "{a}Dates\tتمر\n"
-  c = "{b}Karak\tكرك\n"
-  with_tool(() => {
-    expect run_command("pack - -o x", input: x).exit_code == 0
-    for (update, text) in [("xa", a), ("ab", b), ("bc", c)] {
-      send(update[..1], text, update, update[1..])
-    }
-
-    for (update, text) in [("ba", a), ("ca", a), ("xb", b), ("ac", c)] {
-      send(update[..1], text, update, "again")
-      expect bytes_in("again") == bytes_in(update[1..])
-    }
-
-    scene()
+    check_all_or_nothing("apply week1.ppk 2to3 1to2 -o out")
   })
 }
 
 test "updates that end in a circle never put an old menu on board" with scenarios {
-  with_specials(() => {
-    for inputs in ["b xa ab ba ./ab ./xa", "a xa ab bc ca ac", "c xa ab bc ca ac", "x xa ab ba"] {
+  with_season(() => {
+    add_updates([(3, 2), (4, 2), (2, 4)])
+    for inputs in [
+      "week3.ppk 1to2 2to3 3to2 ./2to3 ./1to2",
+      "week2.ppk 1to2 2to3 3to4 4to2 2to4",
+      "week4.ppk 1to2 2to3 3to4 4to2 2to4",
+      "week1.ppk 1to2 2to3 3to2",
+    ] {
       applied = run_command("apply {inputs} -o new")
       expect applied.exit_code == 1 and applied.stderr.contains("circle")
       expect read_file_bytes("new") is none
@@ -409,17 +383,22 @@ test "updates that end in a circle never put an old menu on board" with scenario
 }
 
 test "an aircraft that's behind in a circle isn't told that it's done" with scenarios {
-  with_specials(() => {
-    message = run_command("apply b ab ba -o new").stderr
+  with_season(() => {
+    add_updates([(3, 2)])
+    message = run_command("apply week3.ppk 2to3 3to2 -o new").stderr
     expect message.contains("circle")
     expect not message.contains("already") and not message.contains("different")
   })
 }
 
 test "a two-week update doesn't lock out an aircraft that's between its weeks" with scenarios {
-  with_specials(() => {
-    for (updates, latest) in [("xb ab xa", "b"), ("xa ab bc xb", "c")] {
-      expect run_command("apply a {updates} -o new") == CommandResult {}
+  with_season(() => {
+    add_updates([(1, 3)])
+    for (updates, latest) in [
+      ("1to3 2to3 1to2", "week3.ppk"),
+      ("1to2 2to3 3to4 1to3", "week4.ppk"),
+    ] {
+      expect run_command("apply week2.ppk {updates} -o new") == CommandResult {}
       expect bytes_in("new") == bytes_in(latest)
     }
   })
@@ -436,19 +415,20 @@ fn check_refused_text(text: [u8], message: Str) {
   }
 
   expect read_file("out") == "old" and read_file_bytes("new") is none
-  expect run_command("diff week2.update text -o new") == refusal(1, "that isn't a packed file")
+  expect run_command("diff 1to2 text -o new") == refusal(1, "that isn't a packed file")
 }
 
 test "an empty text is refused, but a lone tab is a pair" with scenarios {
-  with_update(() => {
+  with_season(() => {
     check_refused_text("", "the text is empty")
     check_lines(["\t"], "", [1])
-    send("week1.ppk", "\t", "update", "updated")
+    write_file("tab", "\t")
+    send("week1.ppk", "tab", "update", "updated")
     expect run_command("unpack updated") == CommandResult { stdout: "\t" }
   })
 }
 
 test "a spreadsheet's Unicode text is refused, with its last line break or without" with scenarios {
   text = samples.utf16("Tea\tشاي\r\nCoffee\tقهوة\r\nDates\tتمر{each("", "\r\n")}")
-  with_update(() => check_refused_text(text, "the text is in UTF-16, so save it as UTF-8"))
+  with_season(() => check_refused_text(text, "the text is in UTF-16, so save it as UTF-8"))
 }
