@@ -17,6 +17,10 @@ import ./range { Damaged, Decoder, Encoder, Script, Step, spells }
 
 pub data NotAnArchive {}
 
+NotAnArchive is Shown {
+  fn text(self) -> LogLine { "that isn't a packed file" }
+}
+
 pub data Archive { format: Format, ends_with_newline: Bool, model: [u8], records: List<[u8]> }
 
 // A file reads back as the model and the records that were written, whatever they hold.

@@ -7,11 +7,16 @@ pub data Pair { english: List<u8>, arabic: List<u8> }
 
 pub data Corpus { pairs: List<Pair>, ends_with_newline: Bool }
 
-pub data MissingTab { line_number: Int }
+pub type Refusal = empty | utf16 | missing_tab(line_number: Int)
 
-pub table Refusal | message: LogLine {
-  empty           | "the text is empty"
-  utf16           | "the text is in UTF-16, so save it as UTF-8"
+Refusal is Shown {
+  fn text(self) -> LogLine {
+    match self {
+      :empty => "the text is empty"
+      :utf16 => "the text is in UTF-16, so save it as UTF-8"
+      :missing_tab(number) => "line {number} has no tab between its English and its Arabic"
+    }
+  }
 }
 
 // Reads a text that's about to be packed. A file that was packed earlier can hold any text that
@@ -45,7 +50,7 @@ pub fn parse(input: [u8]) -> Corpus {
     invariant pairs.is_empty() or input[input.size - rest.size - 1] == '\n'
 
     (line, after) = rest.cut('\n')
-    (english, some(arabic)) = line.cut('\t') else fail MissingTab { line_number: pairs.size + 1 }
+    (english, some(arabic)) = line.cut('\t') else fail Refusal.missing_tab(pairs.size + 1)
     pairs.push(Pair { english, arabic })
     rest = after else break
   }

@@ -7,8 +7,8 @@ test "a line is cut at its first tab, and keeps everything else" {
 
 expect parse("").pairs == []
 expect Corpus { pairs: [], ends_with_newline: true }.bytes() == []
-expect parse("a\tb\n\nc\td\n") fails MissingTab { line_number: 2 }
-expect parse("a\tb\nc") fails MissingTab { line_number: 2 }
+expect parse("a\tb\n\nc\td\n") fails Refusal.missing_tab(2)
+expect parse("a\tb\nc") fails Refusal.missing_tab(2)
 
 table Piece | text: Str {
   word      | "a"
@@ -22,7 +22,7 @@ test "a file comes back whole, unless a line has no tab" (pieces: List<Piece>) {
   input = pieces.map(piece => piece.text).join("")
   lines = input.bytes.split_inclusive('\n')
   if lines.find_where(line => not line.has('\t')) is some(at) {
-    expect parse(input) fails MissingTab(e) and e.line_number == at + 1
+    expect parse(input) fails Refusal.missing_tab(number) and number == at + 1
   } else {
     expect parse(input).bytes() == input.bytes
   }
@@ -43,4 +43,4 @@ test "a new text can begin with any two bytes but UTF-16's, and have those later
 }
 
 expect parse_new("\u{feff}Tea\tشاي").bytes() == "\u{feff}Tea\tشاي".bytes
-expect parse_new([0xff]) fails MissingTab { line_number: 1 }
+expect parse_new([0xff]) fails Refusal.missing_tab(1)

@@ -8,11 +8,17 @@ import graph
 // The fingerprints of an update's starting file and of its result.
 pub data Link { start: u64, end: u64 }
 
-pub table Refusal | message: LogLine {
-  stray           | "an update is for a different packed file, or a week is missing"
-  forked          | "the updates part ways, and end with different packed files"
-  circular        | "the updates go in a circle, so they can't show which week is last"
-  up_to_date      | "the packed file already has all of these updates"
+pub type Refusal = stray | forked | circular | up_to_date
+
+Refusal is Shown {
+  fn text(self) -> LogLine {
+    match self {
+      :stray => "an update is for a different packed file, or a week is missing"
+      :forked => "the updates part ways, and end with different packed files"
+      :circular => "the updates go in a circle, so they can't show which week is last"
+      :up_to_date => "the packed file already has all of these updates"
+    }
+  }
 }
 
 // Which file to write, or the first refusal that fits. Fingerprints can't show whether a file has

@@ -18,7 +18,7 @@ test "a refusal has its own word, and no other's" {
   }
 
   for word in ["different", "circle", "already", "damaged"] {
-    expect "{refusal.message}".contains(word) == (word == own)
+    expect "{refusal}".contains(word) == (word == own)
   }
 }
 

@@ -1,7 +1,6 @@
 // pairpack: packs pairs of English and Arabic texts. Only this file touches files or streams.
 import cli
 import io
-import system
 import ./archive
 import ./corpus
 import ./history
@@ -42,9 +41,16 @@ Pack is cli.Cli { out as "-o --out FILE" }
 Unpack is cli.Cli { out as "-o --out FILE" }
 Diff is cli.Cli { out as "-o --out FILE" }
 
-data OutputIsInput {}
+type Misuse = output_is_input | inputs_share_stream
 
-data InputsShareStream {}
+Misuse is Shown {
+  fn text(self) -> LogLine {
+    match self {
+      :output_is_input => "the output would overwrite the input"
+      :inputs_share_stream => "both inputs can't come from one stream"
+    }
+  }
+}
 
 fn run(command: Command) {
   match command {
@@ -135,12 +141,12 @@ fn apply_to(out: Path?, packed: [u8], updates: [Sent]) {
 
 // The first would use up a stream that they shared, and the second would pass for an empty file.
 fn refuse_shared_stream(inputs: [cli.FileOrDash]) {
-  if inputs.count(input => input.path() is none) > 1 { fail InputsShareStream {} }
+  if inputs.count(input => input.path() is none) > 1 { fail Misuse.inputs_share_stream }
   for at, first in inputs {
     if file_at(first.path(), "/dev/stdin") is some(one) and one.kind is :pipe | :socket {
       for second in inputs[at + 1..] {
         other = file_at(second.path(), "/dev/stdin") else continue
-        if one.is_same_file(other) { fail InputsShareStream {} }
+        if one.is_same_file(other) { fail Misuse.inputs_share_stream }
       }
     }
   }
@@ -152,7 +158,7 @@ fn read_input(input: cli.FileOrDash, out: Path?) -> List<u8> {
       and from.kind == :file
       and file_at(out, "/dev/stdout") is some(to)
       and from.is_same_file(to) {
-    fail OutputIsInput {}
+    fail Misuse.output_is_input
   }
 
   io.reader_or_stdin(input.path()).read_all()
@@ -172,28 +178,16 @@ fn write(out: Path?, bytes: [u8]) { io.save_or_print(out, add => add(bytes)) }
 fn main() -> u8 {
   options = cli.read<Options>("pairpack") catch e { return cli.report(e) }
   run(options.command) catch failure {
-    return match failure {
-      corpus.Refusal(refusal) => io.report(1, "pairpack: {refusal.message}")
-      corpus.MissingTab(e) =>
-        io.report(1, "pairpack: line {e.line_number} has no tab between its English and its Arabic")
-      archive.NotAnArchive(_) => io.report(1, "pairpack: that isn't a packed file")
-      range.Damaged(_) => io.report(1, "pairpack: the packed file is damaged")
-      season.BadUpdate(e) =>
-        io.report(1, "pairpack: {system.unquoted_line(e.name)}: {e.flaw.message}")
-      history.Refusal(refusal) => io.report(1, "pairpack: {refusal.message}")
-      updater.AlreadyApplied(_) => io.report(1, "pairpack: the packed file already has this update")
-      updater.DifferentFile(_) =>
-        io.report(1, "pairpack: the update was made from a different packed file")
-      packer.NoSuchPair(e) =>
-        io.report(1, "pairpack: there's no pair {e.number}: the file has {e.pair_count}")
-      packer.FailedCheck(_) => io.report(
-        3,
-        "pairpack: the result didn't unpack to the input, which is a bug. Nothing was written",
-      )
-      OutputIsInput(_) => io.report(2, "pairpack: the output would overwrite the input")
-      InputsShareStream(_) => io.report(2, "pairpack: both inputs can't come from one stream")
-      io.Error(e) => io.report(2, "pairpack: {e}")
+    exit_code: u8 = match failure {
+      corpus.Refusal(_) | packer.NoSuchPair(_) => 1
+      archive.NotAnArchive(_) | range.Damaged(_) => 1
+      season.BadUpdate(_) | updater.Mismatch(_) | history.Refusal(_) => 1
+      Misuse(_) | io.Error(_) => 2
+      packer.FailedCheck(_) => 3
     }
+
+    // Each failure has its message beside its type.
+    return io.report(exit_code, "pairpack: {failure}")
   }
 
   0

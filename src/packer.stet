@@ -8,8 +8,18 @@ import ./training
 
 pub data NoSuchPair { number: Int, pair_count: Int }
 
+NoSuchPair is Shown {
+  fn text(self) -> LogLine { "there's no pair {@number}: the file has {@pair_count}" }
+}
+
 // The packed file didn't unpack to the input. Only a bug in this program can cause that.
 pub data FailedCheck {}
+
+FailedCheck is Shown {
+  fn text(self) -> LogLine {
+    "the result didn't unpack to the input, which is a bug. Nothing was written"
+  }
+}
 
 // A whole packed file, and how much of it is the model.
 pub data Packing { plan: Plan, bytes: List<u8>, model_size: Size }

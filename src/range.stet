@@ -20,8 +20,13 @@ pub const max_total = 1 << 40
 pub const certain = 1 << 16
 pub type Chance = Int where 0 < it < certain
 
-// The input isn't something that the encoder wrote.
+// The input isn't something that the encoder wrote. Where that's an update, `updater` turns this
+// into the update's own refusal.
 pub data Damaged {}
+
+Damaged is Shown {
+  fn text(self) -> LogLine { "the packed file is damaged" }
+}
 
 // A bit with its chance of being set, or an option whose weight lies at `start..end` of a total.
 pub spec type Step = bit(chance: Int, is_set: Bool) | option(start: Int, end: Int, total: Int)

@@ -1,10 +1,11 @@
 // What `apply` does with a season's updates, from bytes to bytes.
 part proofs/season
 
+import system
 import ./archive { Archive }
 import ./codec { batch_size }
 import ./history { Link }
-import ./update { DamagedUpdate, NotAnUpdate, Update, fingerprint }
+import ./update { Flaw, Update, fingerprint }
 import ./updater
 
 // An update's file, and its name on the command line.
@@ -12,12 +13,11 @@ pub data Sent { bytes: List<u8>, name: Text }
 
 Sent is Ordered
 
-pub table Flaw | message: LogLine {
-  wrong_kind   | "that isn't an update"
-  damaged      | "the update is damaged"
-}
-
 pub data BadUpdate { name: Text, flaw: Flaw }
+
+BadUpdate is Shown {
+  fn text(self) -> LogLine { "{system.unquoted_line(@name)}: {@flaw}" }
+}
 
 // An update's file, and what it says.
 type Parsed { sent: read Sent, contents: Update }
@@ -45,7 +45,7 @@ pub fn catch_up(packed: [u8], updates: [Sent]) -> List<u8> {
     if history.are_whole_season(links_of(updates), weeks) {
       if succeeds {
         fingerprint(result) == weeks.last()
-      } else if fails history.Refusal.up_to_date or fails updater.AlreadyApplied(_) {
+      } else if fails history.Refusal.up_to_date or fails updater.Mismatch.already_applied {
         fingerprint(packed) == weeks.last()
       }
     }
@@ -223,26 +223,16 @@ fn Walk.next(edit self) -> Visited? {
 }
 
 fn Sent.parse(self) -> Parsed fails BadUpdate {
-  contents = update.parse(@bytes) catch failure {
-    match failure {
-      NotAnUpdate(_) => fail @refusal(:wrong_kind)
-      DamagedUpdate(_) => fail @refusal(:damaged)
-    }
-  }
-
+  contents = update.parse(@bytes) catch flaw { fail @refusal(flaw) }
   Parsed { sent: self, contents }
 }
 
 fn Sent.apply(self, packed: [u8]) -> List<u8> {
-  {
-    updater.apply(packed, @bytes) catch NotAnUpdate(_) { fail @refusal(:wrong_kind) }
-  } catch DamagedUpdate(_) {
-    fail @refusal(:damaged)
-  }
+  updater.apply(packed, @bytes) catch Flaw(flaw) { fail @refusal(flaw) }
 }
 
 fn Parsed.apply(self, start: Archive) -> List<u8> fails BadUpdate {
-  updater.result_of(@contents, start) catch DamagedUpdate(_) { fail @sent.refusal(:damaged) }
+  updater.result_of(@contents, start) catch flaw { fail @sent.refusal(flaw) }
 }
 
 fn Sent.refusal(self, flaw: Flaw) -> BadUpdate { BadUpdate { name: @name, flaw } }

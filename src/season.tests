@@ -7,7 +7,7 @@ import ./range { Damaged }
 import ./samples
 import ./saved
 import ./update { Kind }
-import ./updater { AlreadyApplied, DifferentFile }
+import ./updater { Mismatch }
 
 const menu = "Tea\tشاي\nCoffee\tقهوة\n"
 const dates = "Dates\tتمر\n"
@@ -139,9 +139,9 @@ test "one update is taken and refused alike with a copy and without" {
   Season { files, updates } = three_weeks(each(Kind.all))
   (once, twice) = (updates[..1], [updates[0], Sent { ..updates[0], name: "copy" }])
   expect catch_up(files[0], once) == files[1] and catch_up(files[0], twice) == files[1]
-  expect catch_up(files[1], once) fails AlreadyApplied {}
+  expect catch_up(files[1], once) fails Mismatch.already_applied
   expect catch_up(files[1], twice) fails Refusal.up_to_date
-  expect catch_up(files[2], once) fails DifferentFile {}
+  expect catch_up(files[2], once) fails Mismatch.different_file
   expect catch_up(files[2], twice) fails Refusal.stray
 }
 

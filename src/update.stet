@@ -12,9 +12,16 @@ import cursor
 
 const magic: [u8; 4] = ['P', 'P', 'U', '1']
 
-pub data NotAnUpdate {}
+pub type Flaw = wrong_kind | damaged
 
-pub data DamagedUpdate {}
+Flaw is Shown {
+  fn text(self) -> LogLine {
+    match self {
+      :wrong_kind => "that isn't an update"
+      :damaged => "the update is damaged"
+    }
+  }
+}
 
 // An update holds its kind's position in this table.
 pub table Kind | title: Str {
@@ -48,16 +55,16 @@ pub fn Update.bytes(self) -> List<u8> {
   output
 }
 
-pub fn parse(input: [u8]) -> Update fails NotAnUpdate | DamagedUpdate {
+pub fn parse(input: [u8]) -> Update fails Flaw {
   // Nothing is read from an update whose checksum is wrong.
   claim if succeeds {
     input.le32(input.size - 4) == crc.crc32(0, input[..input.size - 4])
   }
 
-  if not input.starts_with(magic) { fail NotAnUpdate {} }
+  if not input.starts_with(magic) { fail Flaw.wrong_kind }
   checked = input[..input.size - 4]
-  if input.le32(checked.size) != crc.crc32(0, checked) { fail DamagedUpdate {} }
-  parse_fields(checked) catch cursor.Error(_) { fail DamagedUpdate {} }
+  if input.le32(checked.size) != crc.crc32(0, checked) { fail Flaw.damaged }
+  parse_fields(checked) catch cursor.Error(_) { fail Flaw.damaged }
 }
 
 fn parse_fields(checked: [u8]) -> Update {
@@ -65,6 +72,6 @@ fn parse_fields(checked: [u8]) -> Update {
   _ = reader.bytes(magic.size)
   start = reader.le64()
   end = reader.le64()
-  kind = Kind.all.get(reader.u8()) else fail DamagedUpdate {}
+  kind = Kind.all.get(reader.u8()) else fail Flaw.damaged
   Update { start, end, kind, body: reader.rest }
 }

@@ -21,9 +21,9 @@ test "a flipped bit anywhere is refused" {
       var bytes = copy good
       bytes[at] ^= u8(1) << bit
       if at < 4 {
-        expect parse(bytes) fails NotAnUpdate {}
+        expect parse(bytes) fails Flaw.wrong_kind
       } else {
-        expect parse(bytes) fails DamagedUpdate {}
+        expect parse(bytes) fails Flaw.damaged
       }
     }
   }
@@ -31,10 +31,10 @@ test "a flipped bit anywhere is refused" {
 
 test "an update that's cut short or added to is refused" {
   bytes = sample()
-  for size in 0..4 { expect parse(bytes[..size]) fails NotAnUpdate {} }
-  for size in 4..bytes.size { expect parse(bytes[..size]) fails DamagedUpdate {} }
+  for size in 0..4 { expect parse(bytes[..size]) fails Flaw.wrong_kind }
+  for size in 4..bytes.size { expect parse(bytes[..size]) fails Flaw.damaged }
   longer = bytes + [0]
-  expect parse(longer) fails DamagedUpdate {}
+  expect parse(longer) fails Flaw.damaged
 }
 
 test "a kind that doesn't exist is refused, even with a right checksum" {
@@ -42,7 +42,7 @@ test "a kind that doesn't exist is refused, even with a right checksum" {
   bytes.truncate(bytes.size - 4)
   bytes[20] = u8(Kind.all.size)
   bytes.put_le32(crc.crc32(0, bytes))
-  expect parse(bytes) fails DamagedUpdate {}
+  expect parse(bytes) fails Flaw.damaged
 }
 
 test "files of one size and one model have different fingerprints" {

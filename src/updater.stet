@@ -7,13 +7,19 @@ import ./comparison { Counts }
 import ./corpus { Corpus, Pair }
 import ./packer { FailedCheck }
 import ./range { Damaged }
-import ./update { DamagedUpdate, Kind, Update, fingerprint }
+import ./update { Flaw, Kind, Update, fingerprint }
 
-// The packed file is the update's result, and not its starting point.
-pub data AlreadyApplied {}
+// The packed file isn't the one that the update starts from. It's the update's result, or neither.
+pub type Mismatch = already_applied | different_file
 
-// The packed file is neither.
-pub data DifferentFile {}
+Mismatch is Shown {
+  fn text(self) -> LogLine {
+    match self {
+      :already_applied => "the packed file already has this update"
+      :different_file => "the update was made from a different packed file"
+    }
+  }
+}
 
 // An update's file, and the size of the packed file that it makes.
 pub data Offer { kind: Kind, bytes: List<u8>, result_size: Size }
@@ -101,11 +107,11 @@ pub fn apply(packed: [u8], sent: [u8]) -> List<u8> {
   // It takes only the file that the update starts from, and gives only the one that it ends with.
   claim if archive.parse(packed) succeeds and update.parse(sent) returns given {
     if fingerprint(packed) == given.start {
-      if succeeds { fingerprint(result) == given.end } else { fails DamagedUpdate }
+      if succeeds { fingerprint(result) == given.end } else { fails Flaw.damaged }
     } else if fingerprint(packed) == given.end {
-      fails AlreadyApplied
+      fails Mismatch.already_applied
     } else {
-      fails DifferentFile
+      fails Mismatch.different_file
     }
   }
 
@@ -115,20 +121,20 @@ pub fn apply(packed: [u8], sent: [u8]) -> List<u8> {
   // The start comes first, since an update that changes nothing has it as its result too.
   on_board = fingerprint(packed)
   if on_board != given.start {
-    if on_board == given.end { fail AlreadyApplied {} }
-    fail DifferentFile {}
+    if on_board == given.end { fail Mismatch.already_applied }
+    fail Mismatch.different_file
   }
 
   result_of(given, sections)
 }
 
 // The file that an update makes. The caller has to have matched `start` to it by its fingerprint.
-pub fn result_of(given: Update, start: Archive) -> List<u8> fails DamagedUpdate {
+pub fn result_of(given: Update, start: Archive) -> List<u8> fails Flaw {
   updated = match given.kind {
-    :changes => changes.parse(given.body).apply(start) catch Damaged(_) { fail DamagedUpdate {} }
+    :changes => changes.parse(given.body).apply(start) catch Damaged(_) { fail Flaw.damaged }
     :whole => given.body.list()
   }
 
-  if fingerprint(updated) != given.end { fail DamagedUpdate {} }
+  if fingerprint(updated) != given.end { fail Flaw.damaged }
   updated
 }

@@ -2,7 +2,6 @@ import ./archive { NotAnArchive }
 import ./formats { Format }
 import ./samples
 import ./saved
-import ./update { NotAnUpdate }
 
 fn pack(input: [u8]) -> List<u8> { packer.pack(input).best().bytes }
 
@@ -141,7 +140,7 @@ const next_menu = "Coffee\tقهوة\nJuice\tعصير\n"
 test "an update is refused by its own result, and by any other file" {
   packed = pack(menu)
   sent = diff(packed, next_menu).of_kind(each(Kind.all)).bytes
-  expect apply(apply(packed, sent), sent) fails AlreadyApplied {}
+  expect apply(apply(packed, sent), sent) fails Mismatch.already_applied
 
   sections = archive.parse(packed)
   same_text = packer.pack(menu).arabic_first.bytes
@@ -149,7 +148,7 @@ test "an update is refused by its own result, and by any other file" {
   other_ending = Archive { ..sections, ends_with_newline: false }.bytes()
   other_format = Archive { ..sections, format: Format.ppk1 }.bytes()
   for other in [same_text, reordered, other_ending, other_format] {
-    expect apply(other, sent) fails DifferentFile {}
+    expect apply(other, sent) fails Mismatch.different_file
   }
 }
 
@@ -169,7 +168,7 @@ test "damage to the packed file is refused as that, by both commands" {
 test "neither kind of file passes for the other" {
   packed = pack(menu)
   sent = diff(packed, next_menu).of_kind(each(Kind.all)).bytes
-  expect apply(packed, packed) fails NotAnUpdate {}
+  expect apply(packed, packed) fails Flaw.wrong_kind
   expect apply(sent, sent) fails NotAnArchive {}
   expect diff(sent, menu) fails NotAnArchive {}
 }
@@ -183,7 +182,7 @@ test "a forged body is refused unless its result is the same, with no crash" {
       var forged = copy sent[..sent.size - 4]
       forged[at] ^= u8(1) << bit
       forged.put_le32(crc.crc32(0, forged))
-      updated = apply(packed, forged) catch DamagedUpdate(_) { continue }
+      updated = apply(packed, forged) catch Flaw.damaged { continue }
       expect updated == apply(packed, sent)
     }
   }
@@ -204,7 +203,7 @@ test "pack and diff refuse any text in UTF-16 as that, whatever its lines" (
   is_big_endian: Bool,
 ) {
   wide = samples.utf16(week.text().utf8_lossy() + rest, is_big_endian)
-  expect pack(wide) fails corpus.Refusal(refusal) and "{refusal.message}".contains("UTF-16")
+  expect pack(wide) fails corpus.Refusal(refusal) and "{refusal}".contains("UTF-16")
   expect diff(saved.empty_or_utf16("empty.ppk"), wide) fails corpus.Refusal(refusal)
-    and "{refusal.message}".contains("UTF-16")
+    and "{refusal}".contains("UTF-16")
 }
