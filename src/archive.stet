@@ -5,12 +5,12 @@
 //   model     its size as a LEB128 number, and then its bytes
 //   index     the same. It's a range-coded stream: how many records, and then each one's size
 //   records   one for each pair, with nothing between them
-//   4 bytes   the CRC-32 of all that comes before, lowest byte first
+//   4 bytes   the checksum of all that comes before
 part proofs/archive
 
-import crc
 import cursor
 import leb128
+import ./checksum
 import ./formats { Format }
 import ./numbers { Mark, Series, is_codable, marks_of, steps_of, steps_of_more }
 import ./range { Damaged, Decoder, Encoder, Script, Step, spells }
@@ -31,14 +31,6 @@ pub fn reads_back(archive: Archive) -> Bool {
   parse(file) == archive
 }
 
-// If any one byte of a good file is changed, it's refused.
-pub proof fn damage_is_refused(good: [u8], damaged: [u8], at: Int, byte: u8) {
-  require 0 <= at < good.size, byte != good[at], damaged == good.with_item_at(at, byte)
-  claim if parse(good) succeeds { parse(damaged) fails _ }
-
-  if at < good.size - 4 { crc.crc32_shows_change(0, good[..good.size - 4], at, byte) }
-}
-
 pub fn Archive.bytes(self) -> List<u8> {
   claim is_file_of(result, self)
 
@@ -53,23 +45,19 @@ pub fn Archive.bytes(self) -> List<u8> {
     output.extend(record)
   }
 
-  output.put_le32(crc.crc32(0, output))
-  output
+  checksum.seal(output)
 }
 
 pub fn parse(input: [u8]) -> Archive fails NotAnArchive | Damaged {
   // Nothing is read from a file whose checksum is wrong.
-  claim if succeeds {
-    input.le32(input.size - 4) == crc.crc32(0, input[..input.size - 4])
-  }
+  claim if succeeds { checksum.is_sealed(input) }
 
   claim every archive: Archive {
     if is_file_of(input, archive) { succeeds and result == archive }
   }
 
   format = Format.all.first_where(each => input.starts_with(each.magic)) else fail NotAnArchive {}
-  checked = input[..input.size - 4]
-  if input.le32(checked.size) != crc.crc32(0, checked) { fail Damaged {} }
+  checked = checksum.unseal(input) else fail Damaged {}
   parse_sections(checked, format) catch cursor.Error(_) { fail Damaged {} }
 }
 

@@ -1,3 +1,5 @@
+import ./samples
+
 test "an archive reads back" (
   format: Format,
   ends_with_newline: Bool,
@@ -37,18 +39,16 @@ test "a file that's cut short or added to is refused" {
 }
 
 test "a format that doesn't exist yet is refused, even with a right checksum" {
-  var bytes = sample(each(Format.all))
-  bytes.truncate(bytes.size - 4)
-  bytes[3] = '1' + u8(Format.all.size)
-  bytes.put_le32(crc.crc32(0, bytes))
-  expect parse(bytes) fails NotAnArchive {}
+  forged = samples.forged(sample(each(Format.all)), (edit bytes) => {
+    bytes[3] = '1' + u8(Format.all.size)
+  })
+
+  expect parse(forged) fails NotAnArchive {}
 }
 
 test "records that don't fill the file exactly are refused, even with a right checksum" {
-  bytes = sample(each(Format.all))
-  for size in [bytes.size - 5, bytes.size - 3] {
-    var forged = copy bytes[..size]
-    forged.put_le32(crc.crc32(0, forged))
-    expect parse(forged) fails Damaged {}
-  }
+  good = sample(each(Format.all))
+  shorter = samples.forged(good, (edit bytes) => bytes.truncate(bytes.size - 1))
+  longer = samples.forged(good, (edit bytes) => bytes.push(0))
+  for forged in [shorter, longer] { expect parse(forged) fails Damaged {} }
 }

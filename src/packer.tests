@@ -180,12 +180,12 @@ test "a new file has a magic number that older programs refuse" {
   expect pack(saved.text("numbers")).by_plan(each(Plan.all)).bytes.starts_with("PPK2")
 }
 
-// The checksum stops accidents, so this makes it right again, to reach the code behind it.
 test "a forged file is refused or decoded, with no crash" (edits: List<(u16, u8)>) {
   packed = saved.packed("cabin", each(Format.all))
-  var forged = copy packed[..packed.size - 4]
-  for (at, byte) in edits.first_items(3) { forged[4 + Int(at) * 31 % (forged.size - 4)] = byte }
-  forged.put_le32(crc.crc32(0, forged))
+  forged = samples.forged(packed, (edit bytes) => {
+    for (at, byte) in edits.first_items(3) { bytes[4 + Int(at) * 31 % (bytes.size - 4)] = byte }
+  })
+
   _ = unpack(forged) catch range.Damaged(_) { return }
 }
 

@@ -1,6 +1,7 @@
 // Made-up seat-screen texts for the tests. Adjectives change sides between the languages, and
 // numbers and names are the same in both, as they are in real ones.
 import random
+import ./checksum
 import ./corpus { Corpus, Pair }
 
 type Words = (Str, Str)
@@ -57,6 +58,14 @@ pub fn file_of(take pairs: List<Pair>) -> List<u8> {
 pub fn utf16(text: Str, is_big_endian: Bool = false) -> List<u8> {
   "\u{feff}{text}".to_utf16()
     .flat_map(unit => if is_big_endian { unit.be_bytes().list() } else { unit.le_bytes().list() })
+}
+
+// Changes a packed file or an update, and makes its checksum right again, to reach the code behind
+// that.
+pub fn forged(file: [u8], change: fn(edit List<u8>)) -> List<u8> {
+  var contents = copy file[..file.size - checksum.size]
+  change(edit contents)
+  checksum.seal(contents)
 }
 
 fn random_pair(edit rng: random.Rng) -> Pair {

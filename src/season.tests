@@ -1,4 +1,3 @@
-import crc
 import random
 import ./archive { NotAnArchive }
 import ./history { Refusal }
@@ -165,8 +164,7 @@ test "a bad update is named ahead of any other refusal, but after a bad packed f
 
 test "a bad body under a right checksum is named too, even beside a good copy or a stray update" {
   Season { files, updates } = three_weeks(each(Kind.all))
-  var bytes = copy updates[1].bytes[..updates[1].bytes.size - 5]
-  bytes.put_le32(crc.crc32(0, bytes))
+  bytes = samples.forged(updates[1].bytes, (edit contents) => contents.truncate(contents.size - 1))
 
   var other_fleet = Season(juice)
   other_fleet.add(dates)

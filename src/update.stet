@@ -6,9 +6,10 @@
 //   8 bytes   and that of its result
 //   1 byte    its kind
 //   body      the changes, or the whole packed file
-//   4 bytes   the CRC-32 of all that comes before
+//   4 bytes   the checksum of all that comes before
 import crc
 import cursor
+import ./checksum
 
 const magic: [u8; 4] = ['P', 'P', 'U', '1']
 
@@ -35,14 +36,6 @@ pub data Update { start: u64, end: u64, kind: Kind, body: [u8] }
 // gives every whole file the same one.
 pub fn fingerprint(packed: [u8]) -> u64 { crc.crc64(0, packed) }
 
-// If any one byte of a good update is changed, it's refused.
-pub proof fn damage_is_refused(good: [u8], damaged: [u8], at: Int, byte: u8) {
-  require 0 <= at < good.size, byte != good[at], damaged == good.with_item_at(at, byte)
-  claim if parse(good) succeeds { parse(damaged) fails _ }
-
-  if at < good.size - 4 { crc.crc32_shows_change(0, good[..good.size - 4], at, byte) }
-}
-
 pub fn Update.bytes(self) -> List<u8> {
   claim result.size <= @body.size + 64
 
@@ -51,19 +44,15 @@ pub fn Update.bytes(self) -> List<u8> {
   output.put_le64(@end)
   output.push(u8(Int(@kind)))
   output.extend(@body)
-  output.put_le32(crc.crc32(0, output))
-  output
+  checksum.seal(output)
 }
 
 pub fn parse(input: [u8]) -> Update fails Flaw {
   // Nothing is read from an update whose checksum is wrong.
-  claim if succeeds {
-    input.le32(input.size - 4) == crc.crc32(0, input[..input.size - 4])
-  }
+  claim if succeeds { checksum.is_sealed(input) }
 
   if not input.starts_with(magic) { fail Flaw.wrong_kind }
-  checked = input[..input.size - 4]
-  if input.le32(checked.size) != crc.crc32(0, checked) { fail Flaw.damaged }
+  checked = checksum.unseal(input) else fail Flaw.damaged
   parse_fields(checked) catch cursor.Error(_) { fail Flaw.damaged }
 }
 

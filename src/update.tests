@@ -1,4 +1,5 @@
 import ./archive { Archive }
+import ./samples
 
 test "an update reads back" (start: u64, end: u64, kind: Kind, body: List<u8>) {
   update = Update { start, end, kind, body }
@@ -38,11 +39,8 @@ test "an update that's cut short or added to is refused" {
 }
 
 test "a kind that doesn't exist is refused, even with a right checksum" {
-  var bytes = sample()
-  bytes.truncate(bytes.size - 4)
-  bytes[20] = u8(Kind.all.size)
-  bytes.put_le32(crc.crc32(0, bytes))
-  expect parse(bytes) fails Flaw.damaged
+  forged = samples.forged(sample(), (edit bytes) => { bytes[20] = u8(Kind.all.size) })
+  expect parse(forged) fails Flaw.damaged
 }
 
 test "files of one size and one model have different fingerprints" {

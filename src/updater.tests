@@ -1,4 +1,5 @@
 import ./archive { NotAnArchive }
+import ./checksum
 import ./formats { Format }
 import ./samples
 import ./saved
@@ -173,15 +174,12 @@ test "neither kind of file passes for the other" {
   expect diff(sent, menu) fails NotAnArchive {}
 }
 
-// The checksum stops accidents, so this makes it right again, to reach the code behind it.
 test "a forged body is refused unless its result is the same, with no crash" {
   packed = pack(menu)
   sent = diff(packed, next_menu).of_kind(each(Kind.all)).bytes
-  for at in 20..sent.size - 4 {
+  for at in 20..sent.size - checksum.size {
     for bit in 0..8 {
-      var forged = copy sent[..sent.size - 4]
-      forged[at] ^= u8(1) << bit
-      forged.put_le32(crc.crc32(0, forged))
+      forged = samples.forged(sent, (edit bytes) => { bytes[at] ^= u8(1) << bit })
       updated = apply(packed, forged) catch Flaw.damaged { continue }
       expect updated == apply(packed, sent)
     }

@@ -3,12 +3,8 @@ part of archive
 
 // Whether a file has just this model and these records, which `parse` then claims to find in it.
 pub spec fn is_file_of(file: [u8], archive: Archive) -> Bool {
-  is_sealed(file) and any index: List<u8> { is_layout(file[..file.size - 4], archive, index) }
-}
-
-// Whether a file ends with the checksum of all that comes before.
-spec fn is_sealed(file: [u8]) -> Bool {
-  file.size >= 4 and file.le32(file.size - 4) == crc.crc32_of(0, file[..file.size - 4])
+  checksum.is_sealed(file)
+    and any index: List<u8> { is_layout(file[..file.size - checksum.size], archive, index) }
 }
 
 spec fn is_layout(checked: [u8], archive: Archive, index: [u8]) -> Bool {
