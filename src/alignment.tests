@@ -21,7 +21,7 @@ test "words are matched by the company they keep, though their order differs" {
   arabic = vocabulary_of(pairs.map(pair => pair.1))
   samples = pairs.map(pair => Sample {
     symbols: pair.1.words().map(word => arabic.symbol_of(word)) + [end_of_text],
-    source: Source.of(pair.0, english, arabic),
+    source: Source.of(pair.0, english, arabic, :ppk2),
   })
 
   found = count_links(samples, english.symbol_count()).map((link, count) => {

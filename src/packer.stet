@@ -1,5 +1,4 @@
 // What `pack`, `unpack` and `get` do, from bytes to bytes.
-import parallel
 import ./archive { Archive }
 import ./codec { Codec, Plan }
 import ./corpus { Corpus, Pair, lines_numbered, lines_of }
@@ -110,29 +109,12 @@ spec fn holds_pairs(packed: [u8], plain: Corpus) -> Bool {
 fn pack_every_way(plain: Corpus) -> Packings {
   claim result.are_of(plain)
 
-  english = plain.pairs.map(pair => pair.english[..])
-  arabic = plain.pairs.map(pair => pair.arabic[..])
-  ((english_alone, arabic_from_english), (arabic_alone, english_from_arabic)) =
-    parallel.both_complete(
-      () => training.train(english, arabic),
-      () => training.train(arabic, english),
-    )
-
-  format = formats.newest
+  codecs = training.train(plain.pairs, formats.newest)
   Packings {
     pair_count: plain.pairs.size,
-    separate: pack_with(
-      Codec { format, plan: :separate, first: english_alone, second: arabic_alone },
-      plain,
-    ),
-    english_first: pack_with(
-      Codec { format, plan: :english_first, first: english_alone, second: arabic_from_english },
-      plain,
-    ),
-    arabic_first: pack_with(
-      Codec { format, plan: :arabic_first, first: arabic_alone, second: english_from_arabic },
-      plain,
-    ),
+    separate: pack_with(codecs.separate, plain),
+    english_first: pack_with(codecs.english_first, plain),
+    arabic_first: pack_with(codecs.arabic_first, plain),
   }
 }
 

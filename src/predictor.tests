@@ -44,7 +44,7 @@ test "a word that's accounted for gives way to one that isn't" {
   var weights = weights_with([]), predictor = Predictor()
   for value in -3..=1 { weights.features[Feature.revisit.slot(value)] = -one_bit }
 
-  source = Source.of("tea milk tea", drinks(), drinks())
+  source = Source.of("tea milk tea", drinks(), drinks(), :ppk2)
   predictor.start(source)
   for position in [0, 2] {
     predictor.predict(weights, source)
@@ -145,7 +145,7 @@ test "the guesses and their scores match the plain version's" (seed: u32, source
   // The second text reuses the predictor, and must see nothing of the first.
   for _ in 0..2 {
     words = List.filled_by(source_size, _ => ["tea", "milk", "7", "Doha", "A380"][rng.below(5)])
-    source = Source.of(words.join(" "), drinks(), drinks())
+    source = Source.of(words.join(" "), drinks(), drinks(), :ppk2)
     var previous = end_of_text, origins = List<Int?>()
     predictor.start(source)
     for _ in 0..12 {

@@ -25,12 +25,7 @@ pub fn Source.empty(target: Vocabulary) -> Source {
   Source { words: [], copies: Set(), first_copy: target.symbol_count() }
 }
 
-pub fn Source.of(
-  text: [u8],
-  own: Vocabulary,
-  target: Vocabulary,
-  format: Format = formats.newest,
-) -> Source {
+pub fn Source.of(text: [u8], own: Vocabulary, target: Vocabulary, format: Format) -> Source {
   claim result.is_for(target)
 
   var source = Source.empty(target)

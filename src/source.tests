@@ -16,7 +16,7 @@ test "in PPK1, each word has one target symbol, and one with digits has one in e
 
 test "a word's letters and digits are offered apart, with the whole word's shape" {
   no_words = vocabulary_of([])
-  source = Source.of("QR7 7", no_words, no_words)
+  source = Source.of("QR7 7", no_words, no_words, formats.newest)
   expect source.words == [
     SourceWord { symbol: unknown, shape: :code, copied: 2, converted: none },
     SourceWord { symbol: unknown, shape: :code, copied: 3, converted: none },

@@ -14,7 +14,7 @@ const group_size = 3
 pub type Kind = arabic | other_word | gap
 
 // Cuts a text as this format does. A reader joins tokens the same way in every format.
-pub fn split(text: [u8], format: Format = formats.newest) -> List<[u8]> {
+pub fn split(text: [u8], format: Format) -> List<[u8]> {
   claim joined(result) == text
 
   all = runs(text)

@@ -1,4 +1,4 @@
-fn cut(text: Str) -> List<Text> { split(text).map(token => token.utf8_lossy()) }
+fn cut(text: Str) -> List<Text> { split(text, formats.newest).map(token => token.utf8_lossy()) }
 
 test "only a single space between two words is left out" {
   expect cut("Tea, or  coffee on A380 ")
@@ -38,7 +38,7 @@ table Piece | bytes: List<u8> {
 
 test "joining undoes splitting, for whole and broken characters" (pieces: List<Piece>) {
   text = pieces.flat_map(piece => piece.bytes)
-  expect join(split(text)) == text
+  expect join(split(text, formats.newest)) == text
 }
 
 // Each kind lasts until the next one's code. Files on aircraft are read by these kinds, so never

@@ -1,7 +1,10 @@
-// Learns a language's model from its texts.
+// Learns each language's models from the pairs.
 import parallel
 import ./alignment
+import ./codec { Codec }
+import ./corpus { Pair }
 import ./fitting { Sample, hint_cost, weight_for }
+import ./formats { Format }
 import ./frequencies { Frequencies }
 import ./hints { Hint, Hints }
 import ./model { Model }
@@ -18,26 +21,65 @@ const max_links = 16
 // hints that it can then have.
 const common_count = 20
 
+pub data Codecs { separate: Codec, english_first: Codec, arabic_first: Codec }
+
+// Learns a codec for each plan. A model fits only the tokens of the format that it was learned in,
+// so it leaves this module only inside a Codec with that format.
+pub fn train(pairs: [Pair], format: Format) -> Codecs {
+  claim (result.separate.plan, result.english_first.plan, result.arabic_first.plan)
+    == (:separate, :english_first, :arabic_first)
+
+  english = pairs.map(pair => pair.english[..])
+  arabic = pairs.map(pair => pair.arabic[..])
+  ((english_alone, arabic_from_english), (arabic_alone, english_from_arabic)) =
+    parallel.both_complete(
+      () => train_in_order(english, arabic, format),
+      () => train_in_order(arabic, english, format),
+    )
+
+  Codecs {
+    separate: Codec { format, plan: :separate, first: english_alone, second: arabic_alone },
+    english_first: Codec {
+      format,
+      plan: :english_first,
+      first: english_alone,
+      second: arabic_from_english,
+    },
+    arabic_first: Codec {
+      format,
+      plan: :arabic_first,
+      first: arabic_alone,
+      second: english_from_arabic,
+    },
+  }
+}
+
 // Learns to code the first texts by themselves, and each second text when its first is known.
-pub fn train(first: [[u8]], second: [[u8]]) -> (Model, Model) {
+fn train_in_order(first: [[u8]], second: [[u8]], format: Format) -> (Model, Model) {
   require first.size == second.size
 
-  vocabulary = choose_vocabulary(first, List.filled(first.size, "".bytes))
+  vocabulary = choose_vocabulary(first, List.filled(first.size, "".bytes), format)
   parallel.both_complete(
-    () => train_alone(first, vocabulary),
-    () => train_from(first, vocabulary, second),
+    () => train_alone(first, vocabulary, format),
+    () => train_from(first, vocabulary, second, format),
   )
 }
 
-fn train_alone(texts: [[u8]], vocabulary: Vocabulary) -> Model {
-  samples = texts.map(text => sample_of(text, Source.empty(vocabulary), vocabulary))
+fn train_alone(texts: [[u8]], vocabulary: Vocabulary, format: Format) -> Model {
+  samples = texts.map(text => sample_of(text, Source.empty(vocabulary), vocabulary, format))
   fit(vocabulary, samples, Hints.of([], 0))
 }
 
-fn train_from(sources: [[u8]], source_vocabulary: Vocabulary, texts: [[u8]]) -> Model {
-  vocabulary = choose_vocabulary(texts, sources)
+fn train_from(
+  sources: [[u8]],
+  source_vocabulary: Vocabulary,
+  texts: [[u8]],
+  format: Format,
+) -> Model {
+  vocabulary = choose_vocabulary(texts, sources, format)
   samples = List.filled_by(texts.size, at => {
-    sample_of(texts[at], Source.of(sources[at], source_vocabulary, vocabulary), vocabulary)
+    source = Source.of(sources[at], source_vocabulary, vocabulary, format)
+    sample_of(texts[at], source, vocabulary, format)
   })
 
   fit(vocabulary, samples, propose_links(samples, source_vocabulary.symbol_count()))
@@ -50,8 +92,8 @@ fn fit(take vocabulary: Vocabulary, samples: [Sample], take links: Hints) -> Mod
   Model { vocabulary, frequencies: Frequencies.of(counts), weights }
 }
 
-fn sample_of(text: [u8], take source: Source, vocabulary: Vocabulary) -> Sample {
-  var symbols = tokens.split(text).map(token => source.symbol_of(token, vocabulary))
+fn sample_of(text: [u8], take source: Source, vocabulary: Vocabulary, format: Format) -> Sample {
+  var symbols = tokens.split(text, format).map(token => source.symbol_of(token, vocabulary))
   symbols.push(end_of_text)
   Sample { symbols, source }
 }
@@ -59,12 +101,12 @@ fn sample_of(text: [u8], take source: Source, vocabulary: Vocabulary) -> Sample 
 data Uses { all: Int = 0, spelled: Int = 0 }
 
 // A word that would be spelled only once is as cheap to spell where it stands.
-fn choose_vocabulary(texts: [[u8]], sources: [[u8]]) -> Vocabulary {
+fn choose_vocabulary(texts: [[u8]], sources: [[u8]], format: Format) -> Vocabulary {
   no_words = Vocabulary.of([])
   var uses = Map<List<u8>, Uses>()
   for at, text in texts {
-    source = Source.of(sources[at], no_words, no_words)
-    for token in tokens.split(text) {
+    source = Source.of(sources[at], no_words, no_words, format)
+    for token in tokens.split(text, format) {
       edit use = uses.get_or_insert(token, Uses {})
       use.all += 1
       if source.symbol_of(token, no_words) == unknown { use.spelled += 1 }

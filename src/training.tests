@@ -1,5 +1,4 @@
 import random
-import ./formats
 import ./predictor { Predictor }
 import ./range { Decoder, Encoder }
 import ./samples { NumberStyle }
@@ -29,7 +28,25 @@ fn check_translation(model: Model, source: Source, text: [u8]) -> Int {
   bytes.size
 }
 
-fn model_of(texts: [[u8]]) -> Model { train(texts, List.filled(texts.size, "".bytes)).0 }
+fn model_of(texts: [[u8]]) -> Model {
+  train_in_order(texts, List.filled(texts.size, "".bytes), formats.newest).0
+}
+
+fn english_first(pairs: [Pair]) -> (Model, Model) {
+  (english, arabic) = (pairs.map(pair => pair.english[..]), pairs.map(pair => pair.arabic[..]))
+  train_in_order(english, arabic, formats.newest)
+}
+
+test "each codec has the format that its words were learned in" {
+  format = each(Format.all)
+  codecs = train(List.filled(common_count, samples.pair("QR7", "QR7")), format)
+  for coder in [codecs.separate, codecs.english_first, codecs.arabic_first] {
+    expect coder.format == format
+    for model in [coder.first, coder.second] {
+      expect tokens.split("QR7", format).all(token => model.vocabulary.symbol_of(token) != unknown)
+    }
+  }
+}
 
 const menu: [Str; 3] = ["Hot tea with milk", "Hot coffee with milk", "Iced tea, or iced coffee"]
 
@@ -64,7 +81,7 @@ test "a link that doesn't pay for its room is dropped, and one that does is kept
     samples.pair(if at < 60 { "{english} enjoy" } else { "{english}" }, "{arabic} بالعافية")
   })
 
-  (first, model) = train(pairs.map(pair => pair.english[..]), pairs.map(pair => pair.arabic[..]))
+  (first, model) = english_first(pairs)
   cues = model.weights.links.all.map(link => first.vocabulary.word(link.cue).utf8_lossy())
   expect cues == ["eggs", "fish", "rice"]
 }
@@ -73,7 +90,11 @@ test "a word is learned if it would be spelled twice, however many texts there a
   padding = List.filled(each(0, 1000), "")
   texts = ["once twice", "twice"] + List.filled(19, "Doha") + List.filled(20, "Dubai") + padding
   sources = ["", ""] + List.filled(39, "Doha Dubai") + padding
-  vocabulary = choose_vocabulary(texts.map(text => text.bytes), sources.map(text => text.bytes))
+  vocabulary = choose_vocabulary(
+    texts.map(text => text.bytes),
+    sources.map(text => text.bytes),
+    formats.newest,
+  )
   expect ["once", "twice", "Doha", "Dubai"].filter(word => vocabulary.symbol_of(word) != unknown)
     == ["twice", "Dubai"]
 }
@@ -81,10 +102,14 @@ test "a word is learned if it would be spelled twice, however many texts there a
 // Learns Arabic from English on the samples, and returns the size of each given Arabic text.
 fn translated_sizes(cases: [(Str, Str)]) -> List<Int> {
   pairs = samples.pairs(300)
-  (first, model) = train(pairs.map(pair => pair.english[..]), pairs.map(pair => pair.arabic[..]))
+  (first, model) = english_first(pairs)
   known = first.vocabulary
   cases.map(
-    ((source, text)) => check_translation(model, Source.of(source, known, model.vocabulary), text)
+    ((source, text)) => check_translation(
+      model,
+      Source.of(source, known, model.vocabulary, formats.newest),
+      text,
+    )
   )
 }
 
@@ -101,12 +126,12 @@ test "a number is copied, however each text writes it" (first: NumberStyle, seco
   var rng = random.new(0)
   numbers = List.filled_by(200, at => "{rng.below((10).pow(1 + at % 10))}")
   pairs = numbers.map(number => samples.pair(first.write(number), second.write(number)))
-  (alone, model) = train(pairs.map(pair => pair.english[..]), pairs.map(pair => pair.arabic[..]))
+  (alone, model) = english_first(pairs)
 
   // Without a copy, each digit would take over three bits. The letters and their order take some
   // too.
   for number in ["330", "1250", "40007", "999999", "1250000", "27182818", "3141592653"] {
-    source = Source.of(first.write(number), alone.vocabulary, model.vocabulary)
+    source = Source.of(first.write(number), alone.vocabulary, model.vocabulary, formats.newest)
     expect check_translation(model, source, second.write(number)) <= 2 * number.size
   }
 }
@@ -119,9 +144,9 @@ test "a code is copied, with its letters" {
   })
 
   pairs = codes.map(code => samples.pair("Go to {code}", "توجه إلى {code}"))
-  (alone, model) = train(pairs.map(pair => pair.english[..]), pairs.map(pair => pair.arabic[..]))
+  (alone, model) = english_first(pairs)
   for code in ["QR7", "12A", "GF1024"] {
-    source = Source.of("Go to {code}", alone.vocabulary, model.vocabulary)
+    source = Source.of("Go to {code}", alone.vocabulary, model.vocabulary, formats.newest)
     expect check_translation(model, source, "توجه إلى {code}") <= 2
   }
 }
