@@ -21,7 +21,7 @@ Refusal is Shown {
 
 // Reads a text that's about to be packed. A file that was packed earlier can hold any text that
 // `parse` takes, so the claims about reading files go by that one.
-pub fn parse_new(input: [u8]) -> Corpus {
+pub fn parse_for_packing(input: [u8]) -> Corpus {
   claim if succeeds { parse(input) returns plain and result == plain }
 
   // A command that has failed leaves an empty text in a pipe.

@@ -38,9 +38,9 @@ test "a new text can begin with any two bytes but UTF-16's, and have those later
       bytes + ['\t']
     }
 
-    expect parse_new(input).bytes() == input
+    expect parse_for_packing(input).bytes() == input
   }
 }
 
-expect parse_new("\u{feff}Tea\tشاي").bytes() == "\u{feff}Tea\tشاي".bytes
-expect parse_new([0xff]) fails Refusal.missing_tab(1)
+expect parse_for_packing("\u{feff}Tea\tشاي").bytes() == "\u{feff}Tea\tشاي".bytes
+expect parse_for_packing([0xff]) fails Refusal.missing_tab(1)

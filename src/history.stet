@@ -6,7 +6,7 @@ part proofs/history
 import graph
 
 // The fingerprints of an update's starting file and of its result.
-pub data Link { start: u64, end: u64 }
+pub data Edge { start: u64, end: u64 }
 
 pub type Refusal = stray | forked | circular | up_to_date
 
@@ -25,14 +25,14 @@ Refusal is Shown {
 // the same text as one of a circle's files, so the caller's `repeats_text` says that.
 pub fn latest_fingerprint<E>(
   on_board: u64,
-  links: [Link],
+  edges: [Edge],
   repeats_text: pure fn(u64, Set<u64>) -> Bool fails E,
 ) -> u64 {
-  require not links.is_empty()
+  require not edges.is_empty()
 
   // No file but the last week's passes for the latest, whichever season the updates came from.
   claim every weeks: List<u64> {
-    if are_whole_season(links, weeks) {
+    if are_whole_season(edges, weeks) {
       if succeeds {
         result == weeks.last()
       } else if fails Refusal.up_to_date {
@@ -41,18 +41,18 @@ pub fn latest_fingerprint<E>(
     }
   }
 
-  (earlier, later) = (leading_to(on_board, links), following(on_board, links))
-  for link in links {
-    skips_over = earlier.has(link.start) and later.has(link.end)
-    if not (earlier.has(link.end) or later.has(link.start) or skips_over) { fail Refusal.stray }
+  (earlier, later) = (leading_to(on_board, edges), following(on_board, edges))
+  for edge in edges {
+    skips_over = earlier.has(edge.start) and later.has(edge.end)
+    if not (earlier.has(edge.end) or later.has(edge.start) or skips_over) { fail Refusal.stray }
   }
 
-  if last_files(links).is_empty() { fail Refusal.forked }
-  last = end_past_circles(links, repeats_text) else fail Refusal.circular
-  proof season_stops_at(last, links)
+  if last_files(edges).is_empty() { fail Refusal.forked }
+  last = end_past_circles(edges, repeats_text) else fail Refusal.circular
+  proof season_stops_at(last, edges)
 
   // An update that changes nothing can be applied again and again.
-  if last == on_board and not links.has(Link { start: last, end: last }) { fail Refusal.up_to_date }
+  if last == on_board and not edges.has(Edge { start: last, end: last }) { fail Refusal.up_to_date }
   last
 }
 
@@ -60,52 +60,52 @@ pub fn latest_fingerprint<E>(
 // several weeks can give one of a circle's texts another model, and so other bytes. That would pass
 // for a new file, so one that comes straight from a circle has to have a new text too.
 fn end_past_circles<E>(
-  links: [Link],
+  edges: [Edge],
   repeats_text: pure fn(u64, Set<u64>) -> Bool fails E,
 ) -> u64? {
-  claim if succeeds and result is some(file) { is_dead_end(file, links) }
+  claim if succeeds and result is some(file) { is_dead_end(file, edges) }
 
-  last = try dead_end(links)
-  circle = circle_before(last, links)
+  last = try dead_end(edges)
+  circle = circle_before(last, edges)
   if not circle.is_empty() and repeats_text(last, circle) { return none }
   last
 }
 
 // The files of any circle that the updates would end in, without those that make this file.
-fn circle_before(file: u64, links: [Link]) -> Set<u64> {
-  others = links.filter(link => link.end != file)
+fn circle_before(file: u64, edges: [Edge]) -> Set<u64> {
+  others = edges.filter(edge => edge.end != file)
   if others.is_empty() or dead_end(others) is not none { return Set() }
   Set.of(last_files(others))
 }
 
 // The files that every update leads to. If there are several, they also lead to each other.
-fn last_files(links: [Link]) -> List<u64> {
-  // No link leaves the first group.
+fn last_files(edges: [Edge]) -> List<u64> {
+  // No edge leaves the first group.
   groups = graph.strongly_connected_components(
-    links.flat_map(link => [link.start, link.end]),
-    links.map(link => (link.start, link.end)),
+    edges.flat_map(edge => [edge.start, edge.end]),
+    edges.map(edge => (edge.start, edge.end)),
   )
 
-  earlier = leading_to(groups[0][0], links)
-  if links.all(link => earlier.has(link.end)) { groups[0] } else { [] }
+  earlier = leading_to(groups[0][0], edges)
+  if edges.all(edge => earlier.has(edge.end)) { groups[0] } else { [] }
 }
 
 // A file that some update makes, and that none changes. Counting the updates to and from each file
 // of a circle wouldn't do in its place, since any of them may be a spare or cover several weeks.
-fn dead_end(links: [Link]) -> u64? {
-  claim if result is some(file) { is_dead_end(file, links) }
+fn dead_end(edges: [Edge]) -> u64? {
+  claim if result is some(file) { is_dead_end(file, edges) }
 
-  changed = Set.of(links.filter(link => link.start != link.end).map(link => link.start))
-  links.first_where(link => not changed.has(link.end))?.end
+  changed = Set.of(edges.filter(edge => edge.start != edge.end).map(edge => edge.start))
+  edges.first_where(edge => not changed.has(edge.end))?.end
 }
 
 // This file, and all that the updates can make of it.
-fn following(file: u64, links: [Link]) -> Set<u64> {
-  by_start = links.group_by(link => link.start)
-  graph.reachable([file], start => by_start.get(start)?.map(link => link.end) else [])
+fn following(file: u64, edges: [Edge]) -> Set<u64> {
+  by_start = edges.group_by(edge => edge.start)
+  graph.reachable([file], start => by_start.get(start)?.map(edge => edge.end) else [])
 }
 
 // This file, and all that the updates can make it from.
-fn leading_to(file: u64, links: [Link]) -> Set<u64> {
-  following(file, links.map(link => Link { start: link.end, end: link.start }))
+fn leading_to(file: u64, edges: [Edge]) -> Set<u64> {
+  following(file, edges.map(edge => Edge { start: edge.end, end: edge.start }))
 }

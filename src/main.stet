@@ -14,22 +14,27 @@ import ./updater
 data Options { command: Command }
 
 type Command =
-  | pack(pairs: cli.FileOrDash, Pack)  // pack lines of English, a tab and Arabic
-  | unpack(packed: cli.FileOrDash, Unpack)  // restore the whole file
+  | pack(pairs: cli.FileOrDash, PackOptions)  // pack lines of English, a tab and Arabic
+  | unpack(packed: cli.FileOrDash, UnpackOptions)  // restore the whole file
   | get(packed: cli.FileOrDash, numbers: Numbers)  // print single pairs, counting from 1
-  | diff(packed: cli.FileOrDash, pairs: cli.FileOrDash, Diff)  // make an update to new pairs
-  | apply(packed: cli.FileOrDash, updates: Updates, Pack)  // apply updates, named in any order
+  | diff(packed: cli.FileOrDash, pairs: cli.FileOrDash, DiffOptions)  // make an update to new pairs
+  // apply updates, named in any order
+  | apply(packed: cli.FileOrDash, updates: Updates, ApplyOptions)
 
-data Pack {
+data PackOptions {
   out: cli.FileOrDash,  // where to write the packed file
 }
 
-data Unpack {
+data UnpackOptions {
   out: cli.FileOrDash?,  // where to write the pairs, in place of standard output
 }
 
-data Diff {
+data DiffOptions {
   out: cli.FileOrDash,  // where to write the update
+}
+
+data ApplyOptions {
+  out: cli.FileOrDash,  // where to write the packed file
 }
 
 type Numbers = List<Int> where it.size > 0
@@ -37,9 +42,10 @@ type Numbers = List<Int> where it.size > 0
 type Updates = List<cli.FileOrDash> where it.size > 0
 
 Options is cli.Cli { command as "COMMAND" }
-Pack is cli.Cli { out as "-o --out FILE" }
-Unpack is cli.Cli { out as "-o --out FILE" }
-Diff is cli.Cli { out as "-o --out FILE" }
+PackOptions is cli.Cli { out as "-o --out FILE" }
+UnpackOptions is cli.Cli { out as "-o --out FILE" }
+DiffOptions is cli.Cli { out as "-o --out FILE" }
+ApplyOptions is cli.Cli { out as "-o --out FILE" }
 
 type Misuse = output_is_input | inputs_share_stream
 
@@ -90,10 +96,10 @@ fn pack_to(out: Path?, input: [u8]) {
 
   // It succeeds only if it has written to the output that was asked for, and made the report.
   claim before write(to, _) { to == out }
-  claim if succeeds { write returned _ and report.text returned _ }
+  claim if succeeds { write returned _ and report.of_pack returned _ }
 
   // The report is about this input, and the file that was written is the smallest of those in it.
-  claim before report.text(packings, input_size) {
+  claim before report.of_pack(packings, input_size) {
     packings.is_truthful(input)
       and packings.pair_count == corpus.lines_of(input).size
       and input_size == input.size
@@ -103,7 +109,7 @@ fn pack_to(out: Path?, input: [u8]) {
 
   packings = packer.pack(input)
   write(out, packings.best().bytes)
-  io.print_error(report.text(packings, input.size))
+  io.print_error(report.of_pack(packings, input.size))
 }
 
 fn diff_to(out: Path?, packed: [u8], input: [u8]) {

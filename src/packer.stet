@@ -81,7 +81,7 @@ pub fn pack(input: [u8]) -> Packings {
     result.is_truthful(input) and result.pair_count == lines_of(input).size
   }
 
-  packings = pack_every_way(corpus.parse_new(input))
+  packings = pack_every_way(corpus.parse_for_packing(input))
   if not unpacks_to(packings.best().bytes, input) { fail FailedCheck {} }
   packings
 }

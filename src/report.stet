@@ -3,7 +3,7 @@ import ./packer { Packing, Packings }
 import ./comparison { Counts }
 import ./updater { Diff }
 
-pub fn text(packings: Packings, input_size: Size) -> Text {
+pub fn of_pack(packings: Packings, input_size: Size) -> Text {
   best = packings.best()
   var report =
     "{packings.pair_count.with_noun("pair", "pairs")}, {input_size.with_commas()} bytes\n"

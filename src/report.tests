@@ -9,7 +9,7 @@ test "the report has each plan's sizes, and the saving of the one that's written
     arabic_first: Packing { plan: :arabic_first, bytes: List.filled(1000, 0), model_size: 700 },
   }
 
-  expect text(packings, 45_000) == """
+  expect of_pack(packings, 45_000) == """
     1,200 pairs, 45,000 bytes
                         model       pairs       total
     separate              500       2,500       3,000
@@ -40,7 +40,7 @@ test "each number in the report is the one that it's given as" (sizes: [Sizes; 3
     arabic_first: rows[2],
   }
 
-  report = text(packings, 45_000)
+  report = of_pack(packings, 45_000)
   lines = report.lines()
   smallest = min(totals[0], min(totals[1], totals[2]))
   expect numbers_in(lines[0]) == [Int(count), 45_000]

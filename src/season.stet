@@ -4,7 +4,7 @@ part proofs/season
 import system
 import ./archive { Archive }
 import ./codec { batch_size }
-import ./history { Link }
+import ./history { Edge }
 import ./update { Flaw, Update, fingerprint }
 import ./updater
 
@@ -42,7 +42,7 @@ pub fn catch_up(packed: [u8], updates: [Sent]) -> List<u8> {
 
   // Given every week's update, it never gives an earlier week's file, or says "already" of one.
   claim every weeks: List<u64> {
-    if history.are_whole_season(links_of(updates), weeks) {
+    if history.are_whole_season(edges_of(updates), weeks) {
       if succeeds {
         fingerprint(result) == weeks.last()
       } else if fails history.Refusal.up_to_date or fails updater.Mismatch.already_applied {
@@ -96,7 +96,7 @@ fn in_fixed_order(take updates: List<Parsed>) -> List<Parsed> {
 fn follow(packed: [u8], updates: [Parsed]) -> List<u8> {
   claim if succeeds { is_made_from(result, packed, files_of(updates)) }
   claim every weeks: List<u64> {
-    if history.are_whole_season(links_of(files_of(updates)), weeks) {
+    if history.are_whole_season(edges_of(files_of(updates)), weeks) {
       if succeeds {
         fingerprint(result) == weeks.last()
       } else if fails history.Refusal.up_to_date {
@@ -105,14 +105,14 @@ fn follow(packed: [u8], updates: [Parsed]) -> List<u8> {
     }
   }
 
-  links = updates.map(each => Link { start: each.contents.start, end: each.contents.end })
-  prove links == links_of(files_of(updates))
+  edges = updates.map(each => Edge { start: each.contents.start, end: each.contents.end })
+  prove edges == edges_of(files_of(updates))
 
   // This comes ahead of any other refusal, since some damage only shows when an update is applied.
   ends = apply_all(packed, updates)
   latest_fingerprint = history.latest_fingerprint(
     fingerprint(packed),
-    links,
+    edges,
     (end, circle) => repeats_text(ends[end], circle, packed, updates),
   )
   ends[latest_fingerprint]

@@ -46,7 +46,7 @@ pub fn diff(packed: [u8], input: [u8]) -> Diff {
   sections = archive.parse(packed)
   coder = codec.parse(sections.model, sections.format)
   before = coder.decode(sections.records)
-  after = corpus.parse_new(input)
+  after = corpus.parse_for_packing(input)
   made = Diff {
     counts: comparison.count(before, after.pairs),
     changes: offer_changes(packed, coder, before, after),

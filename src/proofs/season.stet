@@ -7,9 +7,9 @@ spec fn are_sound(packed: [u8], updates: [Sent]) -> Bool {
 
 spec fn files_of(updates: [Parsed]) -> List<Sent> { updates.map(each => each.sent) }
 
-spec fn links_of(updates: [Sent]) -> List<Link> {
+spec fn edges_of(updates: [Sent]) -> List<Edge> {
   updates.filter_map(sent => if update.parse(sent.bytes) returns given {
-    some(Link { start: given.start, end: given.end })
+    some(Edge { start: given.start, end: given.end })
   } else {
     none
   })
