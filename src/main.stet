@@ -86,7 +86,6 @@ fn run(command: Command) {
 
 fn pack_to(out: Path?, input: [u8]) {
   // Nothing is written that wouldn't give the input back.
-  claim before write(_, bytes) { packer.unpacks_to(bytes, input) }
   claim before write(_, bytes) { packer.holds(bytes, input) }
   claim never uses files except [write]
   claim never uses Stdout except [write]

@@ -75,7 +75,6 @@ pub fn Packings.best(self) -> read Packing {
 }
 
 pub fn pack(input: [u8]) -> Packings {
-  claim if succeeds { unpacks_to(result.best().bytes, input) }
   claim if succeeds { holds(result.best().bytes, input) }
   claim if succeeds {
     result.is_truthful(input) and result.pair_count == lines_of(input).size
@@ -86,9 +85,10 @@ pub fn pack(input: [u8]) -> Packings {
   packings
 }
 
-// It compares pairs and not just the file's bytes, since `get` needs each in its own record.
+// The check that's run before a file is written, which claims know as `holds`. It compares pairs
+// and not just the file's bytes, since `get` needs each in its own record.
 pub fn unpacks_to(packed: [u8], input: [u8]) -> Bool {
-  claim if result { holds(packed, input) }
+  claim result == holds(packed, input)
 
   (contents_of(packed) == corpus.parse(input)) catch _ { false }
 }
