@@ -1,4 +1,6 @@
-// What `apply` does with a season's updates, from bytes to bytes.
+// What `apply` does with a season's updates, from bytes to bytes. A season is a run of weeks, each
+// with an update to the last week's packed file. This module makes the files, and `history` decides
+// which of them is the latest.
 part proofs/season
 
 import system
@@ -19,7 +21,7 @@ BadUpdate is Shown {
   fn text(self) -> LogLine { "{system.unquoted_line(@name)}: {@flaw}" }
 }
 
-// An update's file, and what it says.
+// An update that has been checked and parsed.
 type Parsed { sent: read Sent, contents: Update }
   claim update.parse(@sent.bytes) returns given and given == @contents
 
@@ -77,7 +79,7 @@ pub fn catch_up(packed: [u8], updates: [Sent]) -> List<u8> {
 
 // It goes in the order that they were named in, so the first bad one is reported.
 fn parse_all(updates: [Sent]) -> List<Parsed> {
-  claim if succeeds { files_of(result) == updates }
+  claim if succeeds { as_sent(result) == updates }
 
   updates.map(sent => sent.parse())
 }
@@ -85,18 +87,19 @@ fn parse_all(updates: [Sent]) -> List<Parsed> {
 // Forged updates could make two files with one fingerprint. Sorting keeps the order in which they
 // were named from choosing between those.
 fn in_fixed_order(take updates: List<Parsed>) -> List<Parsed> {
-  claim files_of(result) == files_of(old updates).sorted()
+  claim as_sent(result) == as_sent(old updates).sorted()
 
   updates.sort_by(each => (each.sent.bytes[..], each.sent.name[..]))
   proof permutation_map(updates, old updates, each => each.sent)
-  proof permutation_sorted(files_of(updates), files_of(old updates).sorted(), (a, b) => a < b)
+  proof permutation_sorted(as_sent(updates), as_sent(old updates).sorted(), (a, b) => a < b)
   updates
 }
 
+// Follows the updates from the packed file to the latest one.
 fn follow(packed: [u8], updates: [Parsed]) -> List<u8> {
-  claim if succeeds { is_made_from(result, packed, files_of(updates)) }
+  claim if succeeds { is_made_from(result, packed, as_sent(updates)) }
   claim every weeks: List<u64> {
-    if history.are_whole_season(edges_of(files_of(updates)), weeks) {
+    if history.are_whole_season(edges_of(as_sent(updates)), weeks) {
       if succeeds {
         fingerprint(result) == weeks.last()
       } else if fails history.Refusal.up_to_date {
@@ -106,7 +109,7 @@ fn follow(packed: [u8], updates: [Parsed]) -> List<u8> {
   }
 
   edges = updates.map(each => Edge { start: each.contents.start, end: each.contents.end })
-  prove edges == edges_of(files_of(updates))
+  prove edges == edges_of(as_sent(updates))
 
   // This comes ahead of any other refusal, since some damage only shows when an update is applied.
   ends = apply_all(packed, updates)
@@ -123,7 +126,7 @@ fn follow(packed: [u8], updates: [Parsed]) -> List<u8> {
 fn apply_all(packed: [u8], updates: [Parsed]) -> Map<u64, List<u8>> {
   claim if succeeds {
     every end, file in result {
-      fingerprint(file) == end and is_made_from(file, packed, files_of(updates))
+      fingerprint(file) == end and is_made_from(file, packed, as_sent(updates))
     }
   }
 
@@ -131,7 +134,7 @@ fn apply_all(packed: [u8], updates: [Parsed]) -> Map<u64, List<u8>> {
   while walk.next() is some(file) {
     invariant walk.first == packed and identical(walk.updates, updates)
     invariant every end, each in ends {
-      fingerprint(each) == end and is_made_from(each, packed, files_of(updates))
+      fingerprint(each) == end and is_made_from(each, packed, as_sent(updates))
     }
 
     if file.is_end { ends[file.fingerprint] = file.bytes }
@@ -179,7 +182,7 @@ type Walk {
   waiting: List<List<u8>>,
   seen: Set<u64>,
 }
-  claim every file in @waiting { is_made_from(file, @first, files_of(@updates)) }
+  claim every file in @waiting { is_made_from(file, @first, as_sent(@updates)) }
   claim every start, positions in @by_start {
     every at in positions {
       0 <= at < @updates.size and @updates[at].contents.start == start
@@ -197,7 +200,7 @@ fn Walk.new(first: [u8], updates: [Parsed]) -> Walk {
 fn Walk.next(edit self) -> Visited? {
   claim if succeeds and result is some(file) {
     file.fingerprint == fingerprint(file.bytes)
-      and is_made_from(file.bytes, @first, files_of(@updates))
+      and is_made_from(file.bytes, @first, as_sent(@updates))
   }
 
   while @waiting.pop() is some(file) {
@@ -210,7 +213,7 @@ fn Walk.next(edit self) -> Visited? {
       sections = archive.parse(file)
       for at in positions {
         updated = @updates[at].apply(sections)
-        proof one_more_update(@first, files_of(@updates), file, @updates[at].sent, updated)
+        proof one_more_update(@first, as_sent(@updates), file, @updates[at].sent, updated)
         @waiting.push_unique(updated)
         if @updates[at].contents.end != start { is_end = false }
       }

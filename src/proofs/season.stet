@@ -5,7 +5,7 @@ spec fn are_sound(packed: [u8], updates: [Sent]) -> Bool {
   archive.parse(packed) succeeds and every sent in updates { update.parse(sent.bytes) succeeds }
 }
 
-spec fn files_of(updates: [Parsed]) -> List<Sent> { updates.map(each => each.sent) }
+spec fn as_sent(updates: [Parsed]) -> List<Sent> { updates.map(each => each.sent) }
 
 spec fn edges_of(updates: [Sent]) -> List<Edge> {
   updates.filter_map(sent => if update.parse(sent.bytes) returns given {
