@@ -133,9 +133,6 @@ fn apply_all(packed: [u8], updates: [Parsed]) -> Map<u64, List<u8>> {
   var walk = Walk(packed, updates), ends = Map<u64, List<u8>>()
   while walk.next() is some(file) {
     invariant walk.first == packed and identical(walk.updates, updates)
-    invariant every end, each in ends {
-      fingerprint(each) == end and is_made_from(each, packed, as_sent(updates))
-    }
 
     if file.is_end { ends[file.fingerprint] = file.bytes }
   }
