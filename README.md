@@ -80,7 +80,7 @@ These are only tested:
 - The program doesn't crash, even on large, odd or forged input. The proofs cover only calls that return.
 - Files and updates are small, and the reports print the right numbers. No test has real text.
 - `apply` refuses only when it should and with the right message, and a spare copy changes nothing.
-- UTF-16 text and files that are cut short are refused.
+- UTF-16 text, a file that's cut short, and a circle's text with another model are refused.
 - Each command reaches the right files, replaces its output whole, and never overwrites an input.
 - Files and updates from earlier versions, which are kept in test/saved, still give the same texts.
 
